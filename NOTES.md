@@ -1,0 +1,15 @@
+# Notes
+
+## Open questions
+- **How large is the minimum crowd?** The spec doesn't say. It's 10 unless the operator chooses another size.
+- **Should forged reports be resisted?** With no identifier, a forged or repeated report looks like a real one. So someone who sends nine reports can lift one real user's group into a crowd of ten, and subtract their own. Stopping that takes anonymous tokens or added noise, and the spec has neither. Every well-formed report counts.
+- **Which attributes?** The spec names versions and devices. A report has the app's version, the operating system's version, and the kind of device.
+
+## Rules that must always hold
+1. No published count of reports is above zero and below the minimum crowd size. That goes for cells, totals and the note on what was withheld.
+2. No row or column with a published total has exactly one hidden cell.
+3. Subtraction doesn't find a small group: the hidden cells of a row or a column add up to a crowd, and no hidden cell has only one value that fits the published numbers.
+4. Nobody can ask about a week that's still open.
+5. A closed week's tables never change.
+6. The server never counts a datagram twice, since that could make a small group look like a crowd.
+7. Nothing is kept about a sender but the report's coarse attributes, and those are erased when the week closes.
