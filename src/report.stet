@@ -1,0 +1,44 @@
+// What an app sends. Every attribute comes from a small vocabulary, so that an app can't put an
+// identifier or free text into the saved data or the tables.
+must not panic
+
+import ./category
+
+const systems: [Str; 5] = ["android", "ios", "linux", "macos", "windows"]
+const device_forms: [Str; 3] = ["phone", "tablet", "desktop"]
+const processors: [Str; 4] = ["arm32", "arm64", "x86", "x64"]
+
+// Leading zeros are refused, so that a version has only one spelling.
+fn is_version_number(text: Str) -> Bool {
+  1 <= text.size <= 3
+    and text.bytes.all(byte => byte.is_digit())
+    and (text == "0" or not text.starts_with("0"))
+}
+
+fn is_app(text: Str) -> Bool {
+  category.is_valid(text, is_version_number, is_version_number)
+}
+
+fn is_os(text: Str) -> Bool {
+  category.is_valid(text, name => systems.has(name), is_version_number)
+}
+
+fn is_device(text: Str) -> Bool {
+  category.is_valid(text, form => device_forms.has(form), name => processors.has(name))
+}
+
+pub data Report { app: Text, os: Text, device: Text }
+
+pub Report is Ordered
+
+// Reads a datagram such as "crowd1 app=7.3 os=android.14 device=phone.arm64".
+pub fn parse(datagram: [u8]) -> Report? {
+  ["crowd1", app, os, device] = (try datagram.utf8()).words().list()[..] else return none
+  report = Report {
+    app: try app.strip_prefix("app="),
+    os: try os.strip_prefix("os="),
+    device: try device.strip_prefix("device="),
+  }
+
+  if is_app(report.app) and is_os(report.os) and is_device(report.device) { report } else { none }
+}
