@@ -13,3 +13,18 @@ pub fn is_valid(text: Str, is_family: fn(Str) -> Bool, is_detail: fn(Str) -> Boo
   detail = rest else return text == other
   is_family(family) and (detail == other or is_detail(detail))
 }
+
+// Returns whether this is one value, and not a mix of several.
+pub fn is_exact(category: Str) -> Bool { not category.ends_with(other) }
+
+// Returns the category that this one is merged into. Nothing is broader than "other".
+pub fn broader(category: Str) -> Category {
+  if is_exact(category) { "{category.cut('.').0}.{other}" } else { other }
+}
+
+// Puts 7.9 before 7.10, the rest of a family after its values, and "other" last.
+pub fn sort_key(category: Str) -> Text {
+  category.split('.')
+    .map(part => if part == other { "~" } else { part.pad_start(3, '0') })
+    .join(".")
+}
