@@ -1,0 +1,122 @@
+fn protected(rows: [List<Int>]) -> Protected {
+  var counts = Counts { height: rows.size, width: rows[0].size, cells: Map() }
+  for row, cells in rows {
+    for column, count in cells { counts.cells[(row, column)] = count }
+  }
+
+  protect(counts, 10)
+}
+
+// What a reader sees of each cell.
+fn published(table: Protected) -> List<List<Size?>> {
+  List.filled_by(
+    table.counts.height,
+    row => List.filled_by(table.counts.width, column => table.cell(row, column)),
+  )
+}
+
+fn picture(rows: [List<Int>]) -> Text {
+  published(protected(rows))
+    .map(row => row.map(cell => cell.map(count => "{count}") else "*").join(" "))
+    .join(" / ")
+}
+
+test "a table with no small cell is published whole" {
+  expect picture([[10, 0], [25, 11]]) == "10 0 / 25 11"
+  expect picture([[10, 12]]) == "10 12"
+}
+
+test "a small cell is hidden with the three that lose the fewest reports" {
+  expect picture([[9, 50, 20], [60, 70, 80], [30, 90, 40]]) == "* 50 * / 60 70 80 / * 90 *"
+}
+
+test "small cells protect each other where they can" {
+  expect picture([[5, 10, 6], [10, 10, 10], [7, 10, 900]]) == "* 10 * / 10 10 10 / * 10 *"
+}
+
+test "an empty cell is used as cover only if nothing else will do" {
+  expect picture([[1, 20, 500], [20, 0, 500]]) == "* 20 * / * 0 *"
+  expect picture([[1, 20], [20, 0]]) == "* * / * *"
+}
+
+test "a cell that links two hidden blocks can't be found by subtracting whole rows" {
+  // If only the small cells were hidden, no row or column would have just one. But the first two
+  // rows less the first two columns would give the 3.
+  expect picture([[5, 5, 20, 20], [5, 5, 3, 20], [20, 20, 5, 5], [20, 20, 5, 5]])
+    == "* * * 20 / * * * 20 / 20 20 * * / 20 20 * *"
+}
+
+// ## A reader who tries to work out the hidden cells
+
+type Side = Int where 1 <= it <= 5
+type Sample = Int where 0 <= it <= 24
+
+// Makes a table with many empty and small cells, whose rows and columns are all crowds.
+fn sample_table(height: Side, width: Side, samples: [Sample; 25]) -> List<List<Int>> {
+  var rows = List.filled_by(
+    height,
+    row => List.filled_by(width, column => max(samples[row * 5 + column] - 8, 0)),
+  )
+  for row in 0..height {
+    if rows[row].sum() < 10 { rows[row][row % width] += 10 }
+  }
+
+  for column in 0..width {
+    if rows.sum(cells => cells[column]) < 10 { rows[column % height][column] += 10 }
+  }
+
+  rows
+}
+
+// The published rows, and then the columns.
+fn lines(table: Protected) -> List<List<Size?>> {
+  rows = published(table)
+  rows + List.filled_by(rows[0].size, column => rows.map(cells => cells[column]))
+}
+
+// Whether another table fits the published numbers and differs at this hidden cell. That takes a
+// loop through hidden cells that adds a report along a row, and takes one away along a column. The
+// loop can be any shape, so this doesn't rely on how the cells were chosen.
+fn could_differ(rows: [List<Int>], table: Protected, spot: Spot) -> Bool {
+  start = (true, spot.0)
+  end = (false, spot.1)
+  reaches(rows, table, spot, end, start)
+    or (rows[spot.0][spot.1] > 0 and reaches(rows, table, spot, start, end))
+}
+
+// A line is `(true, row)` or `(false, column)`.
+fn reaches(
+  rows: [List<Int>],
+  table: Protected,
+  avoided: Spot,
+  from: (Bool, Int),
+  to: (Bool, Int),
+) -> Bool {
+  var reached = Set.of([from])
+  for _ in 0..rows.size + rows[0].size {
+    for row, cells in rows {
+      for column, count in cells {
+        if (row, column) == avoided or table.cell(row, column) is not none { continue }
+        if reached.has((true, row)) { reached.add((false, column)) }
+        if reached.has((false, column)) and count > 0 { reached.add((true, row)) }
+      }
+    }
+  }
+
+  reached.has(to)
+}
+
+test "no small cell can be read or worked out" (height: Side, width: Side, samples: [Sample; 25]) {
+  rows = sample_table(height, width, samples)
+  table = protected(rows)
+  for row, cells in rows {
+    for column, count in cells {
+      match table.cell(row, column) {
+        some(shown) => expect shown == count and (count == 0 or count >= 10)
+        none => expect could_differ(rows, table, (row, column))
+      }
+    }
+  }
+
+  for line in lines(table) { expect line.count(cell => cell is none) != 1 }
+}
