@@ -31,7 +31,40 @@ pub fn protect(take counts: Counts, min_crowd: MinCrowd) -> Protected {
     }
   }
 
+  while next_to_hide(counts, min_crowd, hidden) is some(spot) {
+    hide(counts, min_crowd, edit hidden, spot)
+  }
+
   Protected { counts, min_crowd, hidden }
+}
+
+// A total less its published cells gives the sum of the hidden ones. If that's a small group in
+// some row or column, this returns another cell to hide there.
+fn next_to_hide(counts: Counts, min_crowd: MinCrowd, hidden: Set<Spot>) -> Spot? {
+  for row in 0..counts.height {
+    line = counts.row(row)
+    if is_small(hidden_sum(counts, hidden, line), min_crowd) {
+      return smallest_shown(counts, hidden, line)
+    }
+  }
+
+  for column in 0..counts.width {
+    line = counts.column(column)
+    if is_small(hidden_sum(counts, hidden, line), min_crowd) {
+      return smallest_shown(counts, hidden, line)
+    }
+  }
+
+  none
+}
+
+fn hidden_sum(counts: Counts, hidden: Set<Spot>, line: [Spot]) -> Int {
+  line.sum(spot => if hidden.has(spot) { counts.at(spot) } else { 0 })
+}
+
+fn smallest_shown(counts: Counts, hidden: Set<Spot>, line: [Spot]) -> Spot {
+  shown = line.filter(spot => counts.at(spot) > 0 and not hidden.has(spot))
+  shown.min_by(spot => counts.at(spot)) else panic("the whole row or column is a crowd")
 }
 
 // Hides a cell that has reports, along with the three others that cost the least to protect it.

@@ -39,6 +39,12 @@ test "an empty cell is used as cover only if nothing else will do" {
   expect picture([[1, 20], [20, 0]]) == "* * / * *"
 }
 
+test "hidden cells that add up to a small group get more cover" {
+  // With only the small cells hidden, the first row's total would show that two cells share 2.
+  expect picture([[1, 1, 30, 20], [9, 9, 30, 20]]) == "* * 30 * / * * 30 *"
+  expect picture([[1, 9], [1, 9], [30, 30], [20, 20]]) == "* * / * * / 30 30 / * *"
+}
+
 test "a cell that links two hidden blocks can't be found by subtracting whole rows" {
   // If only the small cells were hidden, no row or column would have just one. But the first two
   // rows less the first two columns would give the 3.
@@ -118,5 +124,11 @@ test "no small cell can be read or worked out" (height: Side, width: Side, sampl
     }
   }
 
-  for line in lines(table) { expect line.count(cell => cell is none) != 1 }
+  totals = List.filled_by(height, row => table.row_total(row))
+    + List.filled_by(width, column => table.column_total(column))
+  for at, line in lines(table) {
+    hidden_cells = line.count(cell => cell is none)
+    remainder = totals[at] - line.sum(cell => cell else 0)
+    expect if hidden_cells == 0 { remainder == 0 } else { hidden_cells >= 2 and remainder >= 10 }
+  }
 }
