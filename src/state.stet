@@ -1,11 +1,8 @@
 // The stored data, and the rules that every change to it has to follow.
 import server/saved_state
 import server/store
+import ./publication { Publication }
 import ./week { Week }
-
-// All that readers may see of a week. It's saved as the text that they get, so that neither a new
-// setting nor a new release can change it.
-pub data Publication { text: Text }
 
 pub type ClosedWeeks = store.Table<Week, Publication>
 

@@ -1,0 +1,102 @@
+const first_week = Week { year: 2027, number: 1 }
+
+fn group(size: Size, app: Str, os: Str, device: Str) -> Group {
+  Group { report: Report { app, os, device }, size }
+}
+
+test "a week's tables have totals, and say what was withheld" {
+  groups = [
+    group(120, "7.3", "android.14", "phone.arm64"),
+    group(15, "7.3", "android.14", "tablet.arm64"),
+    group(30, "7.3", "android.9", "phone.arm32"),
+    group(80, "7.3", "ios.18", "phone.arm64"),
+    group(25, "7.2", "android.14", "phone.arm64"),
+    group(3, "7.2", "android.9", "phone.arm32"),
+    group(40, "7.2", "ios.18", "tablet.arm64"),
+    group(6, "6.8", "android.9", "phone.arm32"),
+    group(5, "6.1", "android.9", "phone.arm32"),
+  ]
+  expect publish(first_week, groups, 10).text == """
+    week: 2027-W01
+    minimum crowd: 10
+    reports: 324
+    merged reports: 11 by app, 0 by os, 0 by device
+
+    app/os   android.9  android.14  ios.18  total
+    6.other         11           0       0     11
+    7.2              *          25       *     68
+    7.3              *         135       *    245
+    total           44         160     120    324
+    hidden: 153 reports, in 4 of 9 cells
+
+    device/os     android.9  android.14  ios.18  total
+    phone.arm32          44           0       0     44
+    phone.arm64           0         145      80    225
+    tablet.arm64          0          15      40     55
+    total                44         160     120    324
+    hidden: 0 reports, in 0 of 9 cells
+
+    """
+}
+
+test "a week with less than a crowd doesn't even give its total" {
+  expect publish(first_week, [group(each(1, 9), "7.3", "ios.18", "phone.arm64")], 10).text
+    == "week: 2027-W01\nminimum crowd: 10\nwithheld: everything, as there were too few reports\n"
+}
+
+test "a week with exactly a crowd is published" {
+  expect publish(first_week, [group(10, "7.3", "ios.18", "phone.arm64")], 10).text
+    .contains("reports: 10\n")
+}
+
+// ## The spec's rules, checked on the text alone
+
+type Pick = Int where 0 <= it <= 4
+type GroupSize = Int where 1 <= it <= 20
+type SmallCrowd = Int where 2 <= it <= 12
+
+fn sample_group(app: Pick, os: Pick, device: Pick, size: GroupSize) -> Group {
+  group(
+    size,
+    ["7.3", "7.2", "7.other", "6.0", "5.0"][app],
+    ["android.14", "android.9", "ios.18", "ios.17", "other"][os],
+    ["phone.arm64", "phone.arm32", "tablet.arm64", "tablet.x64", "desktop.x64"][device],
+  )
+}
+
+// The last item of a row or a column is its total.
+fn check_line(line: [Int?], min_crowd: Int) {
+  total = line[line.size - 1] else panic("a total is hidden")
+  cells = line[..line.size - 1]
+  hidden_cells = cells.count(cell => cell is none)
+  remainder = total - cells.sum(cell => cell else 0)
+  expect total >= min_crowd
+  expect cells.all(cell => cell is not some(count) or count == 0 or count >= min_crowd)
+  expect if hidden_cells == 0 {
+    remainder == 0
+  } else {
+    hidden_cells > 1 and remainder >= min_crowd
+  }
+}
+
+test "the published text obeys the rules" (
+  samples: List<(Pick, Pick, Pick, GroupSize)>,
+  min_crowd: SmallCrowd,
+) {
+  groups = samples.map(((app, os, device, size)) => sample_group(app, os, device, size))
+  total = groups.sum(group => group.size)
+  text = publish(first_week, groups, min_crowd).text
+  tables = text.split_text("\n\n").list()[1..]
+  expect tables.size == if total < min_crowd { 0 } else { 2 }
+  for table in tables {
+    lines = table.lines()
+    rows = lines[1..lines.size - 1].map(line => line.words().list()[1..].map(word => word.to_int()))
+    expect rows.last()?.last() == some(some(total))
+    for row in rows { check_line(row, min_crowd) }
+
+    for column in 0..rows[0].size { check_line(rows.map(row => row[column]), min_crowd) }
+  }
+
+  // Nor does it show in which order the reports came.
+  expect publish(first_week, groups.reversed(), min_crowd).text == text
+}
