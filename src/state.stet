@@ -1,12 +1,21 @@
 // The stored data, and the rules that every change to it has to follow.
 import server/saved_state
 import server/store
-import ./publication { Publication }
+import ./crowd { MinCrowd }
+import ./publication { Group, Publication }
+import ./report { Report }
 import ./week { Week }
+
+// How many different reports a week may have. Any number of apps may send each one.
+pub const max_groups = 100_000
 
 pub type ClosedWeeks = store.Table<Week, Publication>
 
-pub type State { pub readonly closed: ClosedWeeks = store.Table() }
+pub type State {
+  // How many times each report came, in the weeks that haven't closed.
+  open: store.Table<(Week, Report), Size> = store.Table(),
+  pub readonly closed: ClosedWeeks = store.Table(),
+}
 
 pub State is store.Tables
 
@@ -16,5 +25,41 @@ pub State is saved_state.Stored {
   fn rules(before: State, after: State, edit tx: saved_state.Tx) {
     closed_are_fixed = after.closed.all_old_rows(before.closed, _ => false)
     tx.guard_rule("a closed week never changes", closed_are_fixed)
+
+    closed_are_over =
+      after.closed.all_changes(before.closed, (week, _, _) => week < Week.at(tx.now))
+    tx.guard_rule("a week isn't published until it's over", closed_are_over)
+
+    none_are_left =
+      after.closed.all_changes(before.closed, (week, _, _) => after.open.count_under(week) == 0)
+    none_are_added = after.open.all_changes(
+      before.open,
+      (key, _, count) => count is none or not after.closed.has(key.0),
+    )
+    tx.guard_rule("a closed week's reports aren't kept", none_are_left and none_are_added)
   }
+}
+
+// Returns false, and counts nothing, if the week has no room for another group, or has closed. It
+// can only have closed if the clock was set back.
+pub fn State.count(edit self, week: Week, report: Report, times: Size) -> Bool {
+  if @closed.has(week) { return false }
+  earlier = @open.get((week, report))
+  if earlier is none and @open.count_under(week) >= max_groups { return false }
+  @open.put((week, report), (earlier else 0) + times)
+  true
+}
+
+// Returns the earliest week that's over and still has to be published.
+pub fn State.week_to_close(self, now: Moment) -> Week? {
+  (week, _) = try @open.all().limit(1).keys().first()
+  if week < Week.at(now) { week } else { none }
+}
+
+// Replaces that week's reports with its tables, and returns which week it was.
+pub fn State.close_week(edit self, now: Moment, min_crowd: MinCrowd) -> Week? {
+  week = try @week_to_close(now)
+  groups = @open.remove_range(:under(week)).map(((key, size)) => Group { report: key.1, size })
+  @closed.insert(week, publication.publish(week, groups, min_crowd))
+  week
 }
