@@ -1,21 +1,27 @@
-// crowd-guard --readers HOST:PORT [--data DIR]
+// crowd-guard --reports HOST:PORT --readers HOST:PORT [--min-crowd N] [--data DIR]
 //
-// Serves the usage tables of closed weeks. README.md describes the protocol.
+// Collects anonymous app reports, and publishes each week's usage tables with the small groups
+// merged or hidden. README.md describes the protocols.
 import cli
 import net
 import system
 import tasks
 import server/listener
 import server/saved_state
+import ./collector
+import ./crowd { MinCrowd }
 import ./readers
 import ./state { database }
 
 data Options is cli.Cli {
-  readers: net.Address,  // where readers connect, over TCP
-  data: cli.File?,       // the folder for saved data (data by default)
+  reports: net.Address,      // where apps send reports, over UDP
+  readers: net.Address,      // where readers connect, over TCP
+  min_crowd: MinCrowd = 10,  // the smallest count that may be published
+  data: cli.File?,           // the folder for saved data (data by default)
 }
 
 fn serve(options: Options) {
+  socket = net.listen_udp(options.reports.host, options.reports.port)
   has_listened = listener.serve(
     options.readers.host,
     options.readers.port,
@@ -23,6 +29,7 @@ fn serve(options: Options) {
     port => Console.line("listening on {options.readers.line_with_port(port)}"),
     connection => readers.handle_connection(edit connection),
     readers.send_goodbye,
+    background: () => collector.run(socket, options.min_crowd),
   )
   if not has_listened { tasks.quit(1) }
 }

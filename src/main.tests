@@ -1,10 +1,43 @@
 // These tests run the real main on a simulated network, disk and clock.
-import server/scenarios { checkpoint, send_sigterm, write_bytes }
+import time
+import server/scenarios { checkpoint, day, move_clock, send_sigterm, start, wait, write_bytes }
 
 with scenarios
 
+const addresses: List<Text> = ["--reports", "127.0.0.1:8091", "--readers", "127.0.0.1:8090"]
+const android = "crowd1 app=7.3 os=android.14 device=phone.arm64"
+const iphone = "crowd1 app=7.2 os=ios.18 device=phone.arm64"
+
+// The scenario begins in the middle of 2027-W01.
 fn with_server(scenario: fn()) {
-  scenarios.run(main, settings: ["--readers", "127.0.0.1:8090"], scenario)
+  scenarios.run(main, settings: addresses.map(word => word[..]), () => {
+    set_clock("2027-01-07T12:00:00Z")
+    scenario()
+  })
+}
+
+fn set_clock(timestamp: Str) {
+  moment = time.parse(timestamp) else panic("not a time")
+  move_clock(moment - Moment.from_ms(checkpoint().at))
+}
+
+// Sends a datagram several times, and checks that nothing comes back.
+fn send(datagram: Str, times: Int = 1, app: Str = "app") {
+  scenarios.udp_connect_to(app, 8091)
+  for _ in 0..times { expect write_bytes(app, datagram, 1ms).bytes().is_empty() }
+}
+
+fn wait_for_save() { wait(6s) }
+
+fn end_week() {
+  move_clock(day * 7)
+  wait_for_save()
+}
+
+// Returns the total that was published for a week.
+fn total(week: Str = "2027-W01") -> Int? {
+  (_, rest) = ask("GET {week}").cut_text("\nreports: ")
+  (try rest).cut('\n').0.to_int()
 }
 
 // Sends one request on a new connection, and returns the reply.
@@ -34,5 +67,84 @@ test "a shutdown doesn't wait for an idle reader" {
     since = checkpoint()
     send_sigterm()
     expect since.exit_codes() == [0] and checkpoint().at - since.at < 1000
+  })
+}
+
+test "reports become tables when their week closes" {
+  with_server(() => {
+    send(android, 12)
+    send(iphone, 10)
+    send("crowd1 app=5.0 os=ios.18 device=phone.arm64")
+    end_week()
+    expect ask("WEEKS") == "OK 1\n2027-W01\n"
+    expect ask("GET 2027-W01") == """
+      OK 15
+      week: 2027-W01
+      minimum crowd: 10
+      reports: 23
+      merged reports: 11 by app, 0 by os, 0 by device
+
+      app/os  android.14  ios.18  total
+      7.3             12       0     12
+      other            0      11     11
+      total           12      11     23
+      hidden: 0 reports, in 0 of 4 cells
+
+      device/os    android.14  ios.18  total
+      phone.arm64          12      11     23
+      total                12      11     23
+      hidden: 0 reports, in 0 of 2 cells
+
+      """
+  })
+}
+
+test "an open week looks the same with reports as without" {
+  with_server(() => {
+    send(android, each(0, 1, 30))
+    set_clock("2027-01-10T23:59:50Z")
+    wait_for_save()
+    expect ask("WEEKS\nGET 2027-W01") == "OK 0\nERR unpublished\n"
+  })
+}
+
+test "a report belongs to the week in which it arrived, whenever it's saved" {
+  with_server(() => {
+    set_clock("2027-01-10T23:59:59Z")
+    send(android, 11)
+    wait(1s)
+    send(android, 12)
+    wait_for_save()
+    expect total("2027-W01") == 11 and total("2027-W02") is none
+    end_week()
+    expect total("2027-W01") == 11 and total("2027-W02") == 12
+  })
+}
+
+test "other datagrams aren't counted, answered or copied to the log" {
+  with_server(() => {
+    since = checkpoint()
+    send(android, 10)
+    send("{android} id=secret")
+    send("{android}{" ".repeat(600)}")
+    send("GET 2027-W01\n")
+    end_week()
+    expect total() == 10
+    expect since.was_logged("weren't reports") and not since.was_logged("secret")
+  })
+}
+
+test "the operator chooses the minimum crowd" {
+  with_server(() => {
+    start(addresses + ["--min-crowd", "3"])
+    send(android, 3)
+    end_week()
+    expect total() == 3
+  })
+}
+
+test "a minimum crowd that would protect nobody is refused" {
+  scenarios.run(main, autostart: false, () => {
+    expect scenarios.run_command("{addresses.join(" ")} --min-crowd 1").exit_code == 2
   })
 }

@@ -1,0 +1,112 @@
+// Receives reports, saves their counts, and closes each week. One loop does all three in turn, so a
+// report that was received in a week has been saved by the time that the week closes.
+import net
+import tasks
+import server/rules
+import ./crowd { MinCrowd }
+import ./report { Report }
+import ./state { database }
+import ./week { Week }
+
+// Reports are saved together, so the disk doesn't show exactly when or in what order they came. A
+// crash loses the ones that are waiting.
+const save_interval = 5s
+const save_timeout = 10s
+const max_datagram_size = 512
+
+// What has arrived since the last save.
+type Batch { counts: Map<(Week, Report), Size> = Map(), malformed: Size = 0, overflowed: Size = 0 }
+
+fn Batch.add(edit self, datagram: [u8], now: Moment) {
+  parsed = report.parse(datagram) else {
+    @malformed += 1
+    return
+  }
+
+  key = (Week.at(now), parsed)
+  if @counts.size < state.max_groups or @counts.has(key) {
+    @counts.get_or_insert(key, 0) += 1
+  } else {
+    @overflowed += 1
+  }
+}
+
+// Runs until it's canceled, and then saves what it has.
+pub fn run(socket: net.Socket, min_crowd: MinCrowd) {
+  var batch = Batch {}
+  while not tasks.is_canceled() {
+    if batch.counts.is_empty() { close_finished_weeks(min_crowd) }
+    tasks.limit_waits(save_interval, () => receive(socket, edit batch))
+    tasks.uncanceled(save_timeout, () => save(edit batch))
+  }
+}
+
+// The sender's address is discarded here, and nothing is sent back.
+fn receive(socket: net.Socket, edit batch: Batch) {
+  loop {
+    var datagram = List<u8>()
+    match Udp.receive(socket, edit datagram, max_datagram_size) {
+      :ok(_, _) => batch.add(datagram, Clock.now())
+      :timed_out | :canceled => return
+      :refused | :closed | :malformed => {
+        Log.line("the socket for reports has failed")
+        tasks.quit(1)
+      }
+    }
+  }
+}
+
+// Empties the batch, unless it certainly wasn't saved. If that's in doubt, it's better to lose the
+// reports than to count them twice, which could make a small group look like a crowd.
+fn save(edit batch: Batch) {
+  refused = count_all(batch.counts) catch e {
+    if e.had_no_effect() {
+      return Log.line("couldn't save reports, and will try again: {e}")
+    }
+
+    Log.line("some reports may not have been saved: {e}")
+    0
+  }
+
+  dropped = batch.overflowed + refused
+  if dropped > 0 {
+    Log.line("dropped {dropped} reports, as their week is full or closed")
+  }
+
+  if batch.malformed > 0 {
+    Log.line("ignored {batch.malformed} datagrams that weren't reports")
+  }
+
+  batch = Batch {}
+}
+
+// Returns how many reports were refused.
+fn count_all(counts: Map<(Week, Report), Size>) -> Int {
+  if counts.is_empty() { return 0 }
+  database.change(rules.no_caller(), (draft, _) => {
+    var refused = 0
+    for (week, report), times in counts {
+      if not draft.count(week, report, times) { refused += times }
+    }
+
+    refused
+  })
+}
+
+// If this fails, the next turn of the loop tries again. It's isolated so that a panic, such as for
+// a count that's unsafe to publish, doesn't take the earlier weeks away from readers.
+fn close_finished_weeks(min_crowd: MinCrowd) {
+  while database.state().week_to_close(Clock.now()) is not none {
+    tasks.isolated(() => close_week(min_crowd)) catch e {
+      return Log.line("couldn't finish closing a week: {e}")
+    }
+  }
+}
+
+fn close_week(min_crowd: MinCrowd) {
+  closed = database.change(rules.no_caller(), (draft, tx) => draft.close_week(tx.now, min_crowd))
+  if closed is some(week) {
+    database.erase_removed_data()
+    Log.line("closed week {week.name()}")
+  }
+}
