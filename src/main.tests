@@ -1,6 +1,8 @@
 // These tests run the real main on a simulated network, disk and clock.
 import time
-import server/scenarios { checkpoint, day, move_clock, send_sigterm, start, wait, write_bytes }
+import server/scenarios {
+  checkpoint, day, move_clock, power_loss, send_sigterm, set_disk_fault, start, wait, write_bytes,
+}
 
 with scenarios
 
@@ -146,5 +148,123 @@ test "the operator chooses the minimum crowd" {
 test "a minimum crowd that would protect nobody is refused" {
   scenarios.run(main, autostart: false, () => {
     expect scenarios.run_command("{addresses.join(" ")} --min-crowd 1").exit_code == 2
+  })
+}
+
+// ## Restarts, faults and races
+
+test "a shutdown saves the reports that are waiting" {
+  with_server(() => {
+    send(android, 10)
+    send_sigterm()
+    start([])
+    end_week()
+    expect total() == 10
+  })
+}
+
+test "weeks that ended while the server was off are closed when it starts" {
+  with_server(() => {
+    send(android, 10)
+    wait_for_save()
+    power_loss()
+    move_clock(day * 30)
+    start([])
+    wait(1s)
+    expect ask("WEEKS") == "OK 1\n2027-W01\n" and total() == 10
+  })
+}
+
+test "a closed week survives a clock that's set back, a power loss and a new minimum" {
+  with_server(() => {
+    send(android, 12)
+    send(iphone, 3)
+    end_week()
+    tables = ask("GET 2027-W01")
+    expect total() == 15
+
+    since = checkpoint()
+    set_clock("2027-01-07T13:00:00Z")
+    send(iphone, 10)
+    wait_for_save()
+    expect since.was_logged("dropped 10 reports")
+    power_loss()
+    start(addresses + ["--min-crowd", "2"])
+    end_week()
+    expect ask("GET 2027-W01") == tables
+  })
+}
+
+test "a clock that was briefly years ahead doesn't stop later weeks" {
+  with_server(() => {
+    set_clock("2099-01-07T12:00:00Z")
+    send(android)
+    wait_for_save()
+    set_clock("2027-01-07T12:00:00Z")
+    send(android, 10)
+    end_week()
+    expect ask("WEEKS") == "OK 1\n2027-W01\n" and total() == 10
+  })
+}
+
+test "a week waits for reports that a full disk held up" {
+  with_server(() => {
+    send(android, 10)
+    wait_for_save()
+    set_disk_fault(:full)
+    send(android, 5)
+    end_week()
+    expect ask("WEEKS") == "OK 0\n"
+    set_disk_fault(:ok)
+    wait(1m)
+    expect total() == 15
+  })
+}
+
+test "whatever fails, a batch is counted once or not at all, and saved reports stay" {
+  with_server(() => {
+    send(android, 10)
+    wait_for_save()
+    send(android, 5)
+    simulate(() => wait(11s))
+    wait(1m)
+    end_week()
+    expect total() is some(10 | 15)
+  })
+}
+
+test "whatever fails as a week closes, readers only ever see one version of it" {
+  with_server(() => {
+    send(android, 12)
+    send(iphone, 3)
+    wait_for_save()
+    early = simulate(() => {
+      end_week()
+      ask("GET 2027-W01")
+    })
+
+    wait(1m)
+    power_loss()
+    start(addresses + ["--min-crowd", if early.starts_with("OK") { "2" } else { "10" }])
+    wait(1s)
+    expect total() == 15
+    expect early == "ERR unpublished\n" or ask("GET 2027-W01").starts_with(early)
+  })
+}
+
+test "apps and readers that act together as a week ends lose nothing" {
+  with_server(() => {
+    send(android, 10)
+    set_clock("2027-01-10T23:59:58Z")
+    replies = simulate(only: [], () => tasks.map_index(3, i => {
+      send(android, 4, app: "app-{i}")
+      wait(2s * i)
+      ask("GET 2027-W01", reader: "reader-{i}")
+    }))
+
+    end_week()
+    tables = ask("GET 2027-W01")
+    expect replies.all(reply => reply == "ERR unpublished\n" or reply == tables)
+    expect total("2027-W01") == 22
   })
 }
