@@ -1,0 +1,105 @@
+// Runs the built server on real sockets and a real disk, at the largest sizes that it allows. Its
+// clock can't be moved, so this saves last week's reports for it, which it closes as it starts.
+//
+// It runs in an empty folder, with the program's path in PROGRAM and a free port in PORT.
+import exec
+import io
+import net
+import random
+import settings
+import tasks
+import server/rules
+import server/saved_state
+import /src/report { Report }
+import /src/state { database }
+import /src/week { Week }
+
+const rare_version = "987.654"
+
+fn check(holds: Bool, what: Literal) {
+  if not holds { panic(what) }
+}
+
+// Fills a week with as many groups as it can hold. They make the largest table that there can be,
+// with scattered small and empty cells, and one report has a version that no other has.
+fn save_largest_week(week: Week) -> Int {
+  with saved_state.Store = database.open_in("data") {
+    total = database.change(rules.no_caller(), (draft, _) => {
+      var rng = random.new(1), total = 11
+      _ = draft.count(week, Report { app: rare_version, os: "other", device: "other" }, 1)
+      _ = draft.count(week, Report { app: "other", os: "other", device: "other" }, 10)
+      loop {
+        is_popular = rng.below(20) == 0
+        app = if is_popular { "{rng.below(50)}.0" } else { "{rng.below(980)}.{rng.below(900)}" }
+        system = ["android", "ios", "linux", "macos", "windows"][rng.below(5)]
+        form = ["phone", "tablet", "desktop"][rng.below(3)]
+        processor = ["arm32", "arm64", "x86", "x64"][rng.below(4)]
+        report = Report { app, os: "{system}.{rng.below(20)}", device: "{form}.{processor}" }
+        times = 1 + rng.below(if is_popular { 8 } else { 2 })
+        if not draft.count(week, report, times) { return total }
+        total += times
+      }
+    })
+
+    database.close()
+    total
+  }
+}
+
+fn is_on_disk(text: Str) -> Bool {
+  io
+    .walk("data", enter: _ => true)
+    .any(entry => entry.stat.kind is :file and io.read(entry.path).contains(text))
+}
+
+fn ask(port: net.Port, request: Str) -> Text {
+  reader = net.connect("127.0.0.1", port)
+  reader.add("{request}\n".bytes)
+  var reply = ""
+  loop {
+    reply.add((reader.next() else panic("the reply was cut short")).utf8_lossy())
+    (first, rest) = reply.cut('\n')
+    lines = first.strip_prefix("OK ")?.to_int() else 0
+    if rest?.count("\n") == lines { return reply }
+  }
+}
+
+fn flood(port: net.Port) {
+  :ok(socket) = Udp.connect("127.0.0.1", port) else panic("there's no socket for reports")
+  for number in 0..200_000 {
+    _ = Udp.write(socket, "crowd1 app={number / 1000}.{number % 1000} os=other device=other")
+  }
+}
+
+fn main() {
+  program = Env.get("PROGRAM") else panic("PROGRAM isn't set")
+  port = settings.port("PORT") else panic("PORT isn't set")
+  last_week = Week.at(Clock.now() - 24h * 7)
+  total = save_largest_week(last_week)
+  check(is_on_disk(rare_version), "the test can't see reports on the disk")
+
+  address = "127.0.0.1:{port}"
+  command = exec.any_program(program, ["--reports", address, "--readers", address])
+  :started(server) = exec.start(command, exec.Start { output: :pipe, error: :inherit })
+    else panic("the server didn't start")
+  check(Exec.stream(server, :output)?.next() is not none, "the server didn't start")
+
+  started = Clock.monotonic()
+  while ask(port, "WEEKS") == "OK 0\n" {
+    check(Clock.monotonic() - started < 50s, "the week didn't close")
+    _ = tasks.sleep(100ms)
+  }
+
+  request = "GET {last_week.name()}"
+  tables = ask(port, request)
+  Console.print("closed after {Clock.monotonic() - started}, with {tables.size} bytes of tables")
+  check(tables.contains("\nreports: {total}\n"), "the total is wrong")
+  check(tables.contains(" of 5656 cells\n"), "the table isn't the largest that there can be")
+
+  flood(port)
+  replies = tasks.map_index(100, _ => ask(port, request))
+  check(replies.all(reply => reply == tables), "a closed week changed")
+
+  check(exec.stop(server, :term, 20s) is :exited(0), "the server didn't stop cleanly")
+  check(not is_on_disk(rare_version), "a closed week's reports are still on the disk")
+}
