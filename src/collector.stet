@@ -33,6 +33,9 @@ fn Batch.add(edit self, datagram: [u8], now: Moment) {
 
 // Runs until it's canceled, and then saves what it has.
 pub fn run(socket: net.Socket, min_crowd: MinCrowd) {
+  // A sender's address may be forged, so a reply could be aimed at anyone.
+  claim never uses Udp except [Udp.receive]
+
   var batch = Batch {}
   while not tasks.is_canceled() {
     if batch.counts.is_empty() { close_finished_weeks(min_crowd) }
@@ -83,14 +86,7 @@ fn save(edit batch: Batch) {
 // Returns how many reports were refused.
 fn count_all(counts: Map<(Week, Report), Size>) -> Int {
   if counts.is_empty() { return 0 }
-  database.change(rules.no_caller(), (draft, _) => {
-    var refused = 0
-    for (week, report), times in counts {
-      if not draft.count(week, report, times) { refused += times }
-    }
-
-    refused
-  })
+  database.change(rules.no_caller(), (draft, _) => draft.count_all(counts))
 }
 
 // If this fails, the next turn of the loop tries again. It's isolated so that a panic, such as for

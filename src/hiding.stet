@@ -3,6 +3,8 @@
 // Cells are always hidden four at a time, at the corners of a rectangle. Reports can be moved from
 // one of its diagonals to the other without changing any total, so no amount of adding and
 // subtracting rows and columns can work out a corner.
+part hiding_proofs
+
 import ./crowd { MinCrowd, is_small }
 
 // A cell's row and column.
@@ -13,18 +15,66 @@ pub data Counts { height: Size, width: Size, cells: Map<Spot, Size> }
 
 fn Counts.at(self, spot: Spot) -> Size { @cells.get(spot) else 0 }
 
-fn Counts.row(self, row: Int) -> List<Spot> { List.filled_by(@width, column => (row, column)) }
+fn Counts.row(self, row: Int) -> List<Spot> {
+  claim result == @row_spots(row)
 
-fn Counts.column(self, column: Int) -> List<Spot> { List.filled_by(@height, row => (row, column)) }
+  List.filled_by(@width, column => (row, column))
+}
+
+fn Counts.column(self, column: Int) -> List<Spot> {
+  claim result == @column_spots(column)
+
+  List.filled_by(@height, row => (row, column))
+}
 
 // A table that's safe to publish with all of its totals. Other modules can't read a hidden count.
-pub type Protected { counts: Counts, min_crowd: MinCrowd, hidden: Set<Spot> }
+pub type Protected { counts: Counts, hidden: Set<Spot> }
 
 // Every row and every column has to add up to a crowd, as it does after merging.
-pub fn protect(take counts: Counts, min_crowd: MinCrowd) -> Protected {
+pub fn protect(counts: Counts, min_crowd: MinCrowd) -> Protected {
+  claim identical(result.counts, counts)
+
+  // A published cell has its true count, which is zero or a crowd.
+  claim every row in 0..counts.height {
+    every column in 0..counts.width {
+      if result.cell(row, column) is some(shown) {
+        shown == counts.true_count((row, column)) and (shown == 0 or shown >= min_crowd)
+      }
+    }
+  }
+
+  // No row or column has exactly one hidden cell.
+  claim every row in 0..counts.height { result.hidden_cells(counts.row_spots(row)) != 1 }
+
+  claim every column in 0..counts.width { result.hidden_cells(counts.column_spots(column)) != 1 }
+
+  // A total less its published cells never leaves a small group.
+  claim every row in 0..counts.height {
+    is_safe(result.remainder(counts.row_spots(row)), min_crowd)
+  }
+
+  claim every column in 0..counts.width {
+    is_safe(result.remainder(counts.column_spots(column)), min_crowd)
+  }
+
+  claim is_all_rectangles(counts, result.hidden)
+
+  // Nothing is hidden unless some cell is small.
+  spec has_small_cell = any spot: Spot { not is_safe(counts.true_count(spot), min_crowd) }
+  claim has_small_cell or result.hidden.is_empty()
+
   var hidden = Set<Spot>()
   for row in 0..counts.height {
+    invariant is_all_rectangles(counts, hidden) and (has_small_cell or hidden.is_empty())
+    invariant every done in 0..row {
+      every column in 0..counts.width {
+        is_safe(counts.true_count((done, column)), min_crowd) or hidden.has((done, column))
+      }
+    }
+
     for column in 0..counts.width {
+      invariant is_all_rectangles(counts, hidden) and (has_small_cell or hidden.is_empty())
+
       if is_small(counts.at((row, column)), min_crowd) and not hidden.has((row, column)) {
         hide(counts, min_crowd, edit hidden, (row, column))
       }
@@ -32,15 +82,46 @@ pub fn protect(take counts: Counts, min_crowd: MinCrowd) -> Protected {
   }
 
   while next_to_hide(counts, min_crowd, hidden) is some(spot) {
+    invariant is_all_rectangles(counts, hidden) and (has_small_cell or hidden.is_empty())
+
     hide(counts, min_crowd, edit hidden, spot)
   }
 
-  Protected { counts, min_crowd, hidden }
+  table = Protected { counts, hidden }
+  proof rectangles_leave_no_cell_alone(table)
+  prove every row in 0..counts.height {
+    is_safe(table.remainder(counts.row_spots(row)), min_crowd)
+  } by {
+    remainder_is_hidden_reports(table, counts.row_spots(row))
+  }
+
+  prove every column in 0..counts.width {
+    is_safe(table.remainder(counts.column_spots(column)), min_crowd)
+  } by {
+    remainder_is_hidden_reports(table, counts.column_spots(column))
+  }
+
+  table
 }
 
 // A total less its published cells gives the sum of the hidden ones. If that's a small group in
 // some row or column, this returns another cell to hide there.
 fn next_to_hide(counts: Counts, min_crowd: MinCrowd, hidden: Set<Spot>) -> Spot? {
+  claim if result is some(spot) { counts.is_inside(spot) and counts.at(spot) > 0 }
+  claim if result is none {
+    every row in 0..counts.height {
+      is_safe(hidden_reports(counts, hidden, counts.row_spots(row)), min_crowd)
+    }
+  }
+
+  claim if result is none {
+    every column in 0..counts.width {
+      is_safe(hidden_reports(counts, hidden, counts.column_spots(column)), min_crowd)
+    }
+  }
+
+  claim if hidden.is_empty() { result is none }
+
   for row in 0..counts.height {
     line = counts.row(row)
     if is_small(hidden_sum(counts, hidden, line), min_crowd) {
@@ -59,6 +140,8 @@ fn next_to_hide(counts: Counts, min_crowd: MinCrowd, hidden: Set<Spot>) -> Spot?
 }
 
 fn hidden_sum(counts: Counts, hidden: Set<Spot>, line: [Spot]) -> Int {
+  claim result == hidden_reports(counts, hidden, line)
+
   line.sum(spot => if hidden.has(spot) { counts.at(spot) } else { 0 })
 }
 
@@ -69,6 +152,10 @@ fn smallest_shown(counts: Counts, hidden: Set<Spot>, line: [Spot]) -> Spot {
 
 // Hides a cell that has reports, along with the three others that cost the least to protect it.
 fn hide(counts: Counts, min_crowd: MinCrowd, edit hidden: Set<Spot>, spot: Spot) {
+  proved require counts.is_inside(spot)
+  claim hidden.has(spot) and every earlier in old hidden { hidden.has(earlier) }
+  claim if is_all_rectangles(counts, old hidden) { is_all_rectangles(counts, hidden) }
+
   (row, column) = spot
   (far_row, far_column) = cheapest_far_corner(counts, min_crowd, hidden, spot)
     else panic("another row and another column have reports")
@@ -103,10 +190,22 @@ fn cheapest_far_corner(
   hidden: Set<Spot>,
   spot: Spot,
 ) -> Spot? {
+  claim if result is some(far) {
+    counts.is_inside(far) and can_move_a_report(counts, spot, far)
+  }
+
   (row, column) = spot
   var best: (Cost, Spot)? = none
   for far_row in 0..counts.height {
+    invariant if best is some((_, far)) {
+      counts.is_inside(far) and can_move_a_report(counts, spot, far)
+    }
+
     for far_column in 0..counts.width {
+      invariant if best is some((_, far)) {
+        counts.is_inside(far) and can_move_a_report(counts, spot, far)
+      }
+
       far = (far_row, far_column)
       if not is_ambiguous(counts, spot, far) { continue }
 
@@ -136,11 +235,20 @@ fn is_ambiguous(counts: Counts, near: Spot, far: Spot) -> Bool {
 
 // Returns none if the cell is hidden.
 pub fn Protected.cell(self, row: Int, column: Int) -> Size? {
+  claim (result is none) == @hidden.has((row, column))
+  claim (result else 0) == @shown_count((row, column))
+
   if @hidden.has((row, column)) { none } else { @counts.at((row, column)) }
 }
 
-pub fn Protected.row_total(self, row: Int) -> Int { @counts.row(row).sum(spot => @counts.at(spot)) }
+pub fn Protected.row_total(self, row: Int) -> Int {
+  claim result == @counts.total(@counts.row_spots(row))
+
+  @counts.row(row).sum(spot => @counts.at(spot))
+}
 
 pub fn Protected.column_total(self, column: Int) -> Int {
+  claim result == @counts.total(@counts.column_spots(column))
+
   @counts.column(column).sum(spot => @counts.at(spot))
 }

@@ -24,11 +24,13 @@ pub const database = saved_state.Database<State>.new()
 pub State is saved_state.Stored {
   fn rules(before: State, after: State, edit tx: saved_state.Tx) {
     closed_are_fixed = after.closed.all_old_rows(before.closed, _ => false)
-    tx.guard_rule("a closed week never changes", closed_are_fixed)
+    kept_closed_are_fixed = tx.keeps_rule("a closed week never changes", closed_are_fixed)
+    proved require kept_closed_are_fixed
 
     closed_are_over =
       after.closed.all_changes(before.closed, (week, _, _) => week < Week.at(tx.now))
-    tx.guard_rule("a week isn't published until it's over", closed_are_over)
+    kept_closed_are_over = tx.keeps_rule("a week isn't published until it's over", closed_are_over)
+    proved require kept_closed_are_over
 
     none_are_left =
       after.closed.all_changes(before.closed, (week, _, _) => after.open.count_under(week) == 0)
@@ -36,18 +38,45 @@ pub State is saved_state.Stored {
       before.open,
       (key, _, count) => count is none or not after.closed.has(key.0),
     )
-    tx.guard_rule("a closed week's reports aren't kept", none_are_left and none_are_added)
+    kept_reports_are_gone =
+      tx.keeps_rule("a closed week's reports aren't kept", none_are_left and none_are_added)
+    proved require kept_reports_are_gone
   }
 }
 
 // Returns false, and counts nothing, if the week has no room for another group, or has closed. It
 // can only have closed if the clock was set back.
-pub fn State.count(edit self, week: Week, report: Report, times: Size) -> Bool {
+fn State.count(edit self, week: Week, report: Report, times: Size) -> Bool {
+  spec was = (old self).open.row((week, report)) else 0
+  claim (@open.row((week, report)) else 0) == if result { was + times } else { was }
+  claim @open.differs_only_at(old @open, (week, report))
+
   if @closed.has(week) { return false }
   earlier = @open.get((week, report))
   if earlier is none and @open.count_under(week) >= max_groups { return false }
   @open.put((week, report), (earlier else 0) + times)
   true
+}
+
+// Returns how many reports were refused.
+pub fn State.count_all(edit self, counts: Map<(Week, Report), Size>) -> Int {
+  claim @only_counted_since(old self)
+
+  var refused = 0
+  for (week, report), times in counts {
+    invariant @only_counted_since(old self)
+
+    if not @count(week, report, times) { refused += times }
+  }
+
+  refused
+}
+
+// Nothing has changed but the counts of weeks that aren't closed.
+spec fn State.only_counted_since(self, before: State) -> Bool {
+  identical(@closed, before.closed) and every key: (Week, Report) {
+    @open.row(key) == before.open.row(key) or not @closed.has(key.0)
+  }
 }
 
 // Returns the earliest week that's over and still has to be published.

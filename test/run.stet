@@ -20,29 +20,30 @@ fn check(holds: Bool, what: Literal) {
   if not holds { panic(what) }
 }
 
-// Fills a week with as many groups as it can hold. They make the largest table that there can be,
-// with scattered small and empty cells, and one report has a version that no other has.
-fn save_largest_week(week: Week) -> Int {
-  with saved_state.Store = database.open_in("data") {
-    total = database.change(rules.no_caller(), (draft, _) => {
-      var rng = random.new(1), total = 11
-      _ = draft.count(week, Report { app: rare_version, os: "other", device: "other" }, 1)
-      _ = draft.count(week, Report { app: "other", os: "other", device: "other" }, 10)
-      loop {
-        is_popular = rng.below(20) == 0
-        app = if is_popular { "{rng.below(50)}.0" } else { "{rng.below(980)}.{rng.below(900)}" }
-        system = ["android", "ios", "linux", "macos", "windows"][rng.below(5)]
-        form = ["phone", "tablet", "desktop"][rng.below(3)]
-        processor = ["arm32", "arm64", "x86", "x64"][rng.below(4)]
-        report = Report { app, os: "{system}.{rng.below(20)}", device: "{form}.{processor}" }
-        times = 1 + rng.below(if is_popular { 8 } else { 2 })
-        if not draft.count(week, report, times) { return total }
-        total += times
-      }
-    })
+// Makes as many groups as a week can hold. They give the largest table that there can be, with
+// scattered small and empty cells, and one report has a version that no other has.
+fn largest_week(week: Week) -> Map<(Week, Report), Size> {
+  var rng = random.new(1), counts = Map<(Week, Report), Size>()
+  counts[(week, Report { app: rare_version, os: "other", device: "other" })] = 1
+  counts[(week, Report { app: "other", os: "other", device: "other" })] = 10
+  while counts.size < state.max_groups {
+    is_popular = rng.below(20) == 0
+    app = if is_popular { "{rng.below(50)}.0" } else { "{rng.below(980)}.{rng.below(900)}" }
+    system = ["android", "ios", "linux", "macos", "windows"][rng.below(5)]
+    form = ["phone", "tablet", "desktop"][rng.below(3)]
+    processor = ["arm32", "arm64", "x86", "x64"][rng.below(4)]
+    report = Report { app, os: "{system}.{rng.below(20)}", device: "{form}.{processor}" }
+    counts[(week, report)] = 1 + rng.below(if is_popular { 8 } else { 2 })
+  }
 
+  counts
+}
+
+fn save(counts: Map<(Week, Report), Size>) {
+  with saved_state.Store = database.open_in("data") {
+    refused = database.change(rules.no_caller(), (draft, _) => draft.count_all(counts))
+    check(refused == 0, "the week didn't have room")
     database.close()
-    total
   }
 }
 
@@ -75,7 +76,8 @@ fn main() {
   program = Env.get("PROGRAM") else panic("PROGRAM isn't set")
   port = settings.port("PORT") else panic("PORT isn't set")
   last_week = Week.at(Clock.now() - 24h * 7)
-  total = save_largest_week(last_week)
+  counts = largest_week(last_week)
+  save(counts)
   check(is_on_disk(rare_version), "the test can't see reports on the disk")
 
   address = "127.0.0.1:{port}"
@@ -93,7 +95,7 @@ fn main() {
   request = "GET {last_week.name()}"
   tables = ask(port, request)
   Console.print("closed after {Clock.monotonic() - started}, with {tables.size} bytes of tables")
-  check(tables.contains("\nreports: {total}\n"), "the total is wrong")
+  check(tables.contains("\nreports: {counts.values().sum()}\n"), "the total is wrong")
   check(tables.contains(" of 5656 cells\n"), "the table isn't the largest that there can be")
 
   flood(port)
