@@ -8,8 +8,7 @@ import ./report { Report }
 import ./state { database }
 import ./week { Week }
 
-// Reports are saved together, so the disk doesn't show exactly when or in what order they came. A
-// crash loses the ones that are waiting.
+// Reports are saved in batches, since no sender waits to hear of it. A crash loses the last batch.
 const save_interval = 5s
 const save_timeout = 10s
 const max_datagram_size = 512

@@ -57,6 +57,7 @@ pub fn protect(counts: Counts, min_crowd: MinCrowd) -> Protected {
     is_safe(result.remainder(counts.column_spots(column)), min_crowd)
   }
 
+  // Each hidden cell is a corner of a hidden rectangle, around which a report could be moved.
   claim is_all_rectangles(counts, result.hidden)
 
   // Nothing is hidden unless some cell is small.
@@ -66,15 +67,8 @@ pub fn protect(counts: Counts, min_crowd: MinCrowd) -> Protected {
   var hidden = Set<Spot>()
   for row in 0..counts.height {
     invariant is_all_rectangles(counts, hidden) and (has_small_cell or hidden.is_empty())
-    invariant every done in 0..row {
-      every column in 0..counts.width {
-        is_safe(counts.true_count((done, column)), min_crowd) or hidden.has((done, column))
-      }
-    }
 
     for column in 0..counts.width {
-      invariant is_all_rectangles(counts, hidden) and (has_small_cell or hidden.is_empty())
-
       if is_small(counts.at((row, column)), min_crowd) and not hidden.has((row, column)) {
         hide(counts, min_crowd, edit hidden, (row, column))
       }
@@ -82,19 +76,20 @@ pub fn protect(counts: Counts, min_crowd: MinCrowd) -> Protected {
   }
 
   while next_to_hide(counts, min_crowd, hidden) is some(spot) {
-    invariant is_all_rectangles(counts, hidden) and (has_small_cell or hidden.is_empty())
-
     hide(counts, min_crowd, edit hidden, spot)
   }
 
   table = Protected { counts, hidden }
   proof rectangles_leave_no_cell_alone(table)
+
+  // The last loop looked at the hidden cells, and a reader subtracts the others. That's the same.
   prove every row in 0..counts.height {
     is_safe(table.remainder(counts.row_spots(row)), min_crowd)
   } by {
     remainder_is_hidden_reports(table, counts.row_spots(row))
   }
 
+  // Likewise for the columns.
   prove every column in 0..counts.width {
     is_safe(table.remainder(counts.column_spots(column)), min_crowd)
   } by {
@@ -202,10 +197,6 @@ fn cheapest_far_corner(
     }
 
     for far_column in 0..counts.width {
-      invariant if best is some((_, far)) {
-        counts.is_inside(far) and can_move_a_report(counts, spot, far)
-      }
-
       far = (far_row, far_column)
       if not is_ambiguous(counts, spot, far) { continue }
 

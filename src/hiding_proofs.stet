@@ -1,4 +1,5 @@
-// The terms that hiding's claims use, and its lemmas. These don't call the code that they judge.
+// The terms that hiding's claims use, and its lemmas. The terms don't call the code that they
+// judge.
 part of hiding
 
 spec fn is_safe(count: Int, min_crowd: Int) -> Bool { count == 0 or count >= min_crowd }
@@ -60,17 +61,6 @@ proof fn partners_are_never_alone(table: Protected, line: [Spot]) {
   }
 
   claim table.hidden_cells(line) != 1
-
-  prove every i in 0..line.size {
-    if table.hidden.has(line[i]) { table.hidden_cells(line) >= 2 }
-  } by {
-    sum_without(line, i, spot => Int(table.hidden.has(spot)))
-    count_join(line[..i], line[i..], spot => table.hidden.has(spot))
-    count_range(line[..i], spot => table.hidden.has(spot))
-    count_range(line[i + 1..], spot => table.hidden.has(spot))
-  }
-
-  count_range(line, spot => table.hidden.has(spot))
 }
 
 proof fn rectangles_leave_no_cell_alone(table: Protected) {

@@ -47,6 +47,7 @@ pub State is saved_state.Stored {
 // Returns false, and counts nothing, if the week has no room for another group, or has closed. It
 // can only have closed if the clock was set back.
 fn State.count(edit self, week: Week, report: Report, times: Size) -> Bool {
+  // It adds to that one group, by exactly `times`.
   spec was = (old self).open.row((week, report)) else 0
   claim (@open.row((week, report)) else 0) == if result { was + times } else { was }
   claim @open.differs_only_at(old @open, (week, report))
