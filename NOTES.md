@@ -13,3 +13,14 @@
 5. A closed week's tables never change.
 6. The server never counts a datagram twice, since that could make a small group look like a crowd.
 7. Nothing is kept about a sender but the report's coarse attributes, and those are erased when the week closes.
+
+## Other rules
+- A report belongs to the week in which it arrives, by the server's clock. If the clock is set back into a closed week, reports are dropped and that's logged.
+- A week is published with the minimum crowd that's set when it closes. One that ended while the server was off closes at the next start.
+- Reports are saved every five seconds and at shutdown, so a crash loses the last few. If the disk refuses them they're tried again, and the week waits. If it's unclear whether they were saved, they aren't tried again.
+- A week holds 100,000 different reports, each any number of times. After that, new kinds are dropped and that's logged.
+- An attribute lists at most its 50 largest values and 50 largest families. The rest are merged as rare ones are.
+- If `other` would be a small group, the smallest category that can join it does. So every total is published.
+- Zero is published. An empty cell is hidden as cover only if no rectangle has fewer empty cells.
+- The note on a table counts its hidden cells. That's a number of cells and not of people, so it may be below the minimum crowd.
+- A datagram may have 512 bytes, and a reader's line 256.
