@@ -100,3 +100,78 @@ test "the published text obeys the rules" (
   // Nor does it show in which order the reports came.
   expect publish(first_week, groups.reversed(), min_crowd).text == text
 }
+
+// ## The text, compared with the reports
+
+// The row or column in which README.md tells a reader to look for a value.
+fn label_for(value: Str, labels: [Text]) -> Text {
+  family = "{value.cut('.').0}.other"
+  if labels.has(value) { value } else if labels.has(family) { family } else { "other" }
+}
+
+fn count_where(groups: [Group], is_counted: fn(Report) -> Bool) -> Int {
+  groups.filter(group => is_counted(group.report)).sum(group => group.size)
+}
+
+// Checks every figure in a table, and its note. Returns how many reports are in merged rows, and
+// how many in merged columns.
+fn check_table(
+  table: Str,
+  name: Str,
+  groups: [Group],
+  row_value: fn(Report) -> Text,
+) -> (Int, Int) {
+  lines = table.lines()
+  words = lines[..lines.size - 1].map(line => line.words().map(word => "{word}"))
+  columns = copy words[0][1..words[0].size - 1]
+  rows = words[1..words.size - 1].map(line => line[0])
+  expect words[0] == [name] + columns + ["total"]
+
+  var hidden_cells = 0, hidden_reports = 0
+  for row, row_label in rows + ["total"] {
+    line = words[row + 1]
+    expect line[0] == row_label and line.size == columns.size + 2
+    for column, column_label in columns + ["total"] {
+      count = count_where(groups, report => {
+        (row_label == "total" or label_for(row_value(report), rows) == row_label)
+          and (column_label == "total" or label_for(report.os, columns) == column_label)
+      })
+
+      if line[column + 1] == "*" {
+        hidden_cells += 1
+        hidden_reports += count
+      } else {
+        expect line[column + 1] == "{count}"
+      }
+    }
+  }
+
+  expect lines[lines.size - 1]
+    == "hidden: {hidden_reports} reports, in {hidden_cells} of {rows.size * columns.size} cells"
+  (
+    count_where(groups, report => label_for(row_value(report), rows).contains("other")),
+    count_where(groups, report => label_for(report.os, columns).contains("other")),
+  )
+}
+
+test "every figure in the text is what the reports add up to" (
+  samples: List<(Pick, Pick, Pick, GroupSize)>,
+  min_crowd: SmallCrowd,
+) {
+  groups = samples.map(((app, os, device, size)) => sample_group(app, os, device, size))
+  total = count_where(groups, _ => true)
+  if total < min_crowd { return }
+
+  text = publish(first_week, groups, min_crowd).text
+  [summary, app_table, device_table] =
+    text.split_text("\n\n").list()[..] else panic("there aren't two tables")
+  (by_app, by_os) = check_table(app_table, "app/os", groups, report => report.app)
+  (by_device, by_os_again) = check_table(device_table, "device/os", groups, report => report.device)
+  expect by_os_again == by_os
+  expect summary == """
+    week: 2027-W01
+    minimum crowd: {min_crowd}
+    reports: {total}
+    merged reports: {by_app} by app, {by_os} by os, {by_device} by device
+    """
+}
