@@ -18,6 +18,7 @@
 - A report belongs to the week in which it arrives, by the server's clock. If the clock is set back into a closed week, reports are dropped and that's logged.
 - A week is published with the minimum crowd that's set when it closes. One that ended while the server was off closes at the next start.
 - Reports are saved every five seconds and at shutdown, so a crash loses the last few. If the disk refuses them they're tried again, and the week waits. If it's unclear whether they were saved, they aren't tried again.
+- If a crash or the disk stops a closed week's reports from being erased, that's tried again every five seconds, and at each start.
 - A week holds 100,000 different reports, each any number of times. After that, new kinds are dropped and that's logged.
 - An attribute lists at most its 50 largest values and 50 largest families. The rest are merged as rare ones are.
 - If `other` would be a small group, the smallest category that can join it does. So every total is published.

@@ -35,9 +35,10 @@ pub fn run(socket: net.Socket, min_crowd: MinCrowd) {
   // A sender's address may be forged, so a reply could be aimed at anyone.
   claim never uses Udp except [Udp.receive]
 
-  var batch = Batch {}
+  var batch = Batch {}, erased_weeks = 0
   while not tasks.is_canceled() {
     if batch.counts.is_empty() { close_finished_weeks(min_crowd) }
+    erase_closed_reports(edit erased_weeks)
     tasks.limit_waits(save_interval, () => receive(socket, edit batch))
     tasks.uncanceled(save_timeout, () => save(edit batch))
   }
@@ -100,8 +101,19 @@ fn close_finished_weeks(min_crowd: MinCrowd) {
 
 fn close_week(min_crowd: MinCrowd) {
   closed = database.change(rules.no_caller(), (draft, tx) => draft.close_week(tx.now, min_crowd))
-  if closed is some(week) {
-    database.erase_removed_data()
-    Log.line("closed week {week.name()}")
+  if closed is some(week) { Log.line("closed week {week.name()}") }
+}
+
+// Closing a week leaves its reports in the store's files until they're rewritten. `erased_weeks` is
+// how many weeks that's known to have been done for. It starts at 0 in each run, since the last one
+// may have crashed just after closing a week.
+fn erase_closed_reports(edit erased_weeks: Int) {
+  closed_weeks = database.state().closed.size()
+  if closed_weeks == erased_weeks { return }
+
+  database.erase_removed_data() catch e {
+    return Log.line("couldn't erase a closed week's reports, and will try again: {e}")
   }
+
+  erased_weeks = closed_weeks
 }

@@ -268,3 +268,30 @@ test "apps and readers that act together as a week ends lose nothing" {
     expect total("2027-W01") == 22
   })
 }
+
+test "whatever fails as a week closes, its reports are erased from the files" {
+  with_server(() => {
+    send(android, 10)
+    send("crowd1 app=987.654 os=other device=other")
+    wait_for_save()
+    expect scenarios.count_files_containing("987.654") > 0
+    simulate(() => end_week())
+    wait(1m)
+    expect total() == 11
+    expect scenarios.count_files_containing("987.654") == 0
+  })
+}
+
+test "a report that a fault caught as it was being saved is erased too" {
+  with_server(() => {
+    send(android, 10)
+    wait_for_save()
+    send("crowd1 app=987.654 os=other device=other")
+    for minor in 0..30 { send("crowd1 app=987.7{minor} os=other device=other") }
+    simulate(() => wait(11s))
+    wait(1m)
+    end_week()
+    expect total() is some(10 | 41)
+    expect scenarios.count_files_containing("987.654") == 0
+  })
+}
