@@ -15,10 +15,16 @@ pub fn is_valid(text: Str, is_family: fn(Str) -> Bool, is_detail: fn(Str) -> Boo
 }
 
 // Returns whether this is one value, and not a mix of several.
-pub fn is_exact(category: Str) -> Bool { not category.ends_with(other) }
+pub fn is_exact(category: Str) -> Bool {
+  claim result == not is_mix(category)
+
+  not category.ends_with(other)
+}
 
 // Returns the category that this one is merged into. Nothing is broader than "other".
 pub fn broader(category: Str) -> Category {
+  claim result == parent(category)
+
   if is_exact(category) { "{category.cut('.').0}.{other}" } else { other }
 }
 
@@ -27,4 +33,14 @@ pub fn sort_key(category: Str) -> Text {
   category.split('.')
     .map(part => if part == other { "~" } else { part.pad_start(3, '0') })
     .join(".")
+}
+
+// ## Terms for claims
+
+pub spec fn is_mix(category: [u8]) -> Bool { category.ends_with("other") }
+
+pub spec fn parent(category: [u8]) -> [u8] {
+  claim is_mix(result)
+
+  if is_mix(category) { "other" } else { category.cut('.').0 + ".other" }
 }

@@ -5,7 +5,7 @@
 // subtracting rows and columns can work out a corner.
 part hiding_proofs
 
-import ./crowd { MinCrowd, is_small }
+import ./crowd { MinCrowd, is_safe, is_small }
 
 // A cell's row and column.
 pub type Spot = (Int, Int)

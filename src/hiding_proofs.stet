@@ -2,8 +2,6 @@
 // judge.
 part of hiding
 
-spec fn is_safe(count: Int, min_crowd: Int) -> Bool { count == 0 or count >= min_crowd }
-
 spec fn Counts.is_inside(self, spot: Spot) -> Bool {
   0 <= spot.0 < @height and 0 <= spot.1 < @width
 }

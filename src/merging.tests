@@ -1,5 +1,5 @@
 // Merges with a minimum crowd of 10, and lists the categories in their published order.
-fn merged(pairs: [(Text, Int)]) -> Text {
+fn merged(pairs: [(Text, Size)]) -> Text {
   counts = Map.of_pairs(copy pairs)
   totals = choose(counts, 10).totals(counts)
   totals.keys().sorted_by(category.sort_key).map(name => "{name}={totals[name]}").join(" ")
@@ -33,7 +33,7 @@ test "a tie doesn't depend on the order of the reports" {
 }
 
 test "only the largest values and families are listed" {
-  counts = Map.of(List.filled_by(200, major => major), major => ("{major}.0", 10 + major))
+  counts = Map.of(List.filled_by(200, major => major), major => ("{major}.0", Size(10 + major)))
   merging = choose(counts, 10)
   expect ["150.0", "149.0", "100.0", "99.0"].map(value => merging.category_of(value))
     == ["150.0", "149.other", "100.other", "other"]
@@ -43,7 +43,7 @@ type Part = Int where 0 <= it <= 3
 type GroupSize = Int where 1 <= it <= 15
 
 test "every category is a crowd, and no report is lost" (groups: List<(Part, Part, GroupSize)>) {
-  var counts = Map<Category, Int>()
+  var counts = Tally()
   for (major, minor, size) in groups {
     value = if major == 0 {
       "other"

@@ -34,7 +34,7 @@ fn Axis.new(
   groups: [Group],
   min_crowd: MinCrowd,
 ) -> Axis {
-  var counts = Map<Category, Int>()
+  var counts = merging.Tally()
   for group in groups {
     counts.get_or_insert(value_of(group.report), 0) += group.size
   }
