@@ -64,25 +64,19 @@ pub fn protect(counts: Counts, min_crowd: MinCrowd) -> Protected {
   spec has_small_cell = any spot: Spot { not is_safe(counts.true_count(spot), min_crowd) }
   claim has_small_cell or result.hidden.is_empty()
 
-  var hidden = Set<Spot>()
-  for row in 0..counts.height {
-    invariant is_all_rectangles(counts, hidden) and (has_small_cell or hidden.is_empty())
+  // It hides at most four cells for each small one, and four for each row or column whose small
+  // cells may need more cover. A lone small cell with no empty one in line costs just the four.
+  claim result.hidden.size <= 4 * (counts.small_cells(min_crowd) + counts.thin_lines(min_crowd))
 
-    for column in 0..counts.width {
-      if is_small(counts.at((row, column)), min_crowd) and not hidden.has((row, column)) {
-        hide(counts, min_crowd, edit hidden, (row, column))
-      }
-    }
-  }
-
-  while next_to_hide(counts, min_crowd, hidden) is some(spot) {
-    hide(counts, min_crowd, edit hidden, spot)
-  }
+  var hidden = hide_small_cells(counts, min_crowd)
+  proof exposed_lines_are_thin(counts, hidden, min_crowd)
+  cover_remainders(counts, min_crowd, edit hidden)
 
   table = Protected { counts, hidden }
   proof rectangles_leave_no_cell_alone(table)
 
-  // The last loop looked at the hidden cells, and a reader subtracts the others. That's the same.
+  // `cover_remainders` looked at the hidden cells, and a reader subtracts the others. That's the
+  // same.
   prove every row in 0..counts.height {
     is_safe(table.remainder(counts.row_spots(row)), min_crowd)
   } by {
@@ -99,22 +93,69 @@ pub fn protect(counts: Counts, min_crowd: MinCrowd) -> Protected {
   table
 }
 
+fn hide_small_cells(counts: Counts, min_crowd: MinCrowd) -> Set<Spot> {
+  claim is_all_rectangles(counts, result) and hides_small_cells(counts, result, min_crowd)
+  claim result.size <= 4 * counts.small_cells(min_crowd)
+  spec has_small_cell = any spot: Spot { not is_safe(counts.true_count(spot), min_crowd) }
+  claim has_small_cell or result.is_empty()
+
+  var hidden = Set<Spot>()
+  for row in 0..counts.height {
+    invariant is_all_rectangles(counts, hidden) and (has_small_cell or hidden.is_empty())
+    invariant hidden.size <= 4 * counts.small_cells_above(row, min_crowd)
+    invariant every spot: Spot {
+      if counts.is_inside(spot) and spot.0 < row {
+        is_safe(counts.true_count(spot), min_crowd) or hidden.has(spot)
+      }
+    }
+
+    for column in 0..counts.width {
+      invariant is_all_rectangles(counts, hidden) and (has_small_cell or hidden.is_empty())
+      invariant hidden.size
+        <= 4 * (
+          counts.small_cells_above(row, min_crowd)
+            + counts.small_cells_before(row, column, min_crowd)
+        )
+      invariant every spot: Spot {
+        if counts.is_inside(spot) and spot < (row, column) {
+          is_safe(counts.true_count(spot), min_crowd) or hidden.has(spot)
+        }
+      }
+
+      if is_small(counts.at((row, column)), min_crowd) and not hidden.has((row, column)) {
+        hide(counts, min_crowd, edit hidden, (row, column))
+      }
+    }
+  }
+
+  hidden
+}
+
+// Each round hides a crowd in a row or a column that was exposed, and exposes no other.
+fn cover_remainders(counts: Counts, min_crowd: MinCrowd, edit hidden: Set<Spot>) {
+  proved require is_all_rectangles(counts, hidden) and hides_small_cells(counts, hidden, min_crowd)
+  claim is_all_rectangles(counts, hidden) and exposes_no_line(counts, hidden, min_crowd)
+  claim hidden.size <= (old hidden).size + 4 * exposed_lines(counts, old hidden, min_crowd)
+  claim if (old hidden).is_empty() { hidden.is_empty() }
+
+  spec most_hidden = hidden.size + 4 * exposed_lines(counts, hidden, min_crowd)
+  while next_to_hide(counts, min_crowd, hidden) is some(spot) {
+    invariant is_all_rectangles(counts, hidden) and hides_small_cells(counts, hidden, min_crowd)
+    invariant hidden.size + 4 * exposed_lines(counts, hidden, min_crowd) <= most_hidden
+    invariant if (old hidden).is_empty() { hidden.is_empty() }
+
+    spec before = hidden
+    hide(counts, min_crowd, edit hidden, spot)
+    proof hiding_a_crowd_covers_a_line(counts, before, hidden, spot, min_crowd)
+  }
+}
+
 // A total less its published cells gives the sum of the hidden ones. If that's a small group in
 // some row or column, this returns another cell to hide there.
 fn next_to_hide(counts: Counts, min_crowd: MinCrowd, hidden: Set<Spot>) -> Spot? {
   claim if result is some(spot) { counts.is_inside(spot) and counts.at(spot) > 0 }
-  claim if result is none {
-    every row in 0..counts.height {
-      is_safe(hidden_reports(counts, hidden, counts.row_spots(row)), min_crowd)
-    }
-  }
-
-  claim if result is none {
-    every column in 0..counts.width {
-      is_safe(hidden_reports(counts, hidden, counts.column_spots(column)), min_crowd)
-    }
-  }
-
+  claim if result is some(spot) { is_next_cover(counts, hidden, spot, min_crowd) }
+  claim if result is none { exposes_no_line(counts, hidden, min_crowd) }
   claim if hidden.is_empty() { result is none }
 
   for row in 0..counts.height {
@@ -141,6 +182,8 @@ fn hidden_sum(counts: Counts, hidden: Set<Spot>, line: [Spot]) -> Int {
 }
 
 fn smallest_shown(counts: Counts, hidden: Set<Spot>, line: [Spot]) -> Spot {
+  claim line.has(result) and is_smallest_shown(counts, hidden, line, result)
+
   shown = line.filter(spot => counts.at(spot) > 0 and not hidden.has(spot))
   shown.min_by(spot => counts.at(spot)) else panic("the whole row or column is a crowd")
 }
@@ -148,8 +191,20 @@ fn smallest_shown(counts: Counts, hidden: Set<Spot>, line: [Spot]) -> Spot {
 // Hides a cell that has reports, along with the three others that cost the least to protect it.
 fn hide(counts: Counts, min_crowd: MinCrowd, edit hidden: Set<Spot>, spot: Spot) {
   proved require counts.is_inside(spot)
+  proved require not hidden.has(spot)
+  proved require not is_safe(counts.true_count(spot), min_crowd)
+    or is_next_cover(counts, hidden, spot, min_crowd)
   claim hidden.has(spot) and every earlier in old hidden { hidden.has(earlier) }
   claim if is_all_rectangles(counts, old hidden) { is_all_rectangles(counts, hidden) }
+  claim hidden.size <= (old hidden).size + 4
+
+  // It hides nothing but the corners of the cheapest rectangle.
+  claim any far in hidden {
+    is_cheapest(counts, old hidden, spot, far, min_crowd) and every cell in hidden {
+      (old hidden).has(cell)
+        or ((cell.0 == spot.0 or cell.0 == far.0) and (cell.1 == spot.1 or cell.1 == far.1))
+    }
+  }
 
   (row, column) = spot
   (far_row, far_column) = cheapest_far_corner(counts, min_crowd, hidden, spot)
@@ -189,14 +244,16 @@ fn cheapest_far_corner(
     counts.is_inside(far) and can_move_a_report(counts, spot, far)
   }
 
+  claim if result is some(far) { is_cheapest(counts, hidden, spot, far, min_crowd) }
+
   (row, column) = spot
   var best: (Cost, Spot)? = none
   for far_row in 0..counts.height {
-    invariant if best is some((_, far)) {
-      counts.is_inside(far) and can_move_a_report(counts, spot, far)
-    }
+    invariant is_best_before((far_row, 0), best, counts, hidden, spot, min_crowd)
 
     for far_column in 0..counts.width {
+      invariant is_best_before((far_row, far_column), best, counts, hidden, spot, min_crowd)
+
       far = (far_row, far_column)
       if not is_ambiguous(counts, spot, far) { continue }
 
@@ -206,6 +263,7 @@ fn cheapest_far_corner(
         cost.add_cell(count, is_small(count, min_crowd) or hidden.has(corner))
       }
 
+      prove cost.parts() == cost_of(counts, hidden, spot, far, min_crowd)
       if best is not some((least, _)) or cost < least { best = (cost, far) }
     }
   }

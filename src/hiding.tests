@@ -132,3 +132,28 @@ test "no small cell can be read or worked out" (height: Side, width: Side, sampl
     expect if hidden_cells == 0 { remainder == 0 } else { hidden_cells >= 2 and remainder >= 10 }
   }
 }
+
+// ## A reader who wants to see as much as possible
+
+type Place = Int where 0 <= it <= 3
+type Small = Int where 1 <= it <= 9
+
+test "a lone small cell costs three others, and no three would lose fewer reports" (
+  samples: [Sample; 16],
+  row: Place,
+  column: Place,
+  small: Small,
+) {
+  var rows = List.filled_by(4, down => List.filled_by(4, across => 10 + samples[down * 4 + across]))
+  rows[row][column] = small
+  shown = published(protected(rows)).flat_map(cells => cells)
+  expect shown.count(cell => cell is none) == 4
+
+  lost = rows.sum(cells => cells.sum()) - shown.sum(cell => cell else 0)
+  for down in 0..4 {
+    for across in 0..4 {
+      if down == row or across == column { continue }
+      expect lost <= small + rows[row][across] + rows[down][column] + rows[down][across]
+    }
+  }
+}

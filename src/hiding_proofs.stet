@@ -51,6 +51,137 @@ spec fn is_all_rectangles(counts: Counts, hidden: Set<Spot>) -> Bool {
   }
 }
 
+spec fn hides_small_cells(counts: Counts, hidden: Set<Spot>, min_crowd: Int) -> Bool {
+  every spot: Spot {
+    if counts.is_inside(spot) {
+      is_safe(counts.true_count(spot), min_crowd) or hidden.has(spot)
+    }
+  }
+}
+
+// Whether a line's hidden cells add up to a small group.
+spec fn is_exposed(counts: Counts, hidden: Set<Spot>, line: [Spot], min_crowd: Int) -> Bool {
+  not is_safe(hidden_reports(counts, hidden, line), min_crowd)
+}
+
+spec fn exposes_no_line(counts: Counts, hidden: Set<Spot>, min_crowd: Int) -> Bool {
+  (every row in 0..counts.height {
+    not is_exposed(counts, hidden, counts.row_spots(row), min_crowd)
+  })
+    and every column in 0..counts.width {
+      not is_exposed(counts, hidden, counts.column_spots(column), min_crowd)
+    }
+}
+
+spec fn exposed_lines(counts: Counts, hidden: Set<Spot>, min_crowd: Int) -> Int {
+  range_list(0, counts.height)
+      .count(row => is_exposed(counts, hidden, counts.row_spots(row), min_crowd))
+    + range_list(0, counts.width)
+      .count(column => is_exposed(counts, hidden, counts.column_spots(column), min_crowd))
+}
+
+// ## How much may be hidden
+
+spec fn Counts.small_cells_before(self, row: Int, end: Int, min_crowd: Int) -> Int {
+  range_list(0, end).count(column => not is_safe(@true_count((row, column)), min_crowd))
+}
+
+spec fn Counts.small_cells_above(self, end: Int, min_crowd: Int) -> Int {
+  range_list(0, end).sum(row => @small_cells_before(row, @width, min_crowd))
+}
+
+spec fn Counts.small_cells(self, min_crowd: Int) -> Int { @small_cells_above(@height, min_crowd) }
+
+// Whether a line has several cells below a crowd, and they add up to a small group.
+spec fn Counts.is_thin(self, line: [Spot], min_crowd: Int) -> Bool {
+  reports = line.sum(spot => if @true_count(spot) < min_crowd { @true_count(spot) } else { 0 })
+  line.count(spot => @true_count(spot) < min_crowd) >= 2 and not is_safe(reports, min_crowd)
+}
+
+spec fn Counts.thin_lines(self, min_crowd: Int) -> Int {
+  range_list(0, @height).count(row => @is_thin(@row_spots(row), min_crowd))
+    + range_list(0, @width).count(column => @is_thin(@column_spots(column), min_crowd))
+}
+
+spec fn is_smallest_shown(counts: Counts, hidden: Set<Spot>, line: [Spot], spot: Spot) -> Bool {
+  not hidden.has(spot) and counts.true_count(spot) > 0 and every cell in line {
+    hidden.has(cell) or not (0 < counts.true_count(cell) < counts.true_count(spot))
+  }
+}
+
+// Whether this is the smallest cell that's shown in a row or a column that's exposed.
+spec fn is_next_cover(counts: Counts, hidden: Set<Spot>, spot: Spot, min_crowd: Int) -> Bool {
+  row = counts.row_spots(spot.0)
+  column = counts.column_spots(spot.1)
+  (is_exposed(counts, hidden, row, min_crowd) and is_smallest_shown(counts, hidden, row, spot))
+    or (is_exposed(counts, hidden, column, min_crowd)
+      and is_smallest_shown(counts, hidden, column, spot))
+}
+
+// The empty cells among a rectangle's other corners, and then the cells and the reports that would
+// be published if it weren't hidden.
+spec fn cost_of(
+  counts: Counts,
+  hidden: Set<Spot>,
+  near: Spot,
+  far: Spot,
+  min_crowd: Int,
+) -> (Int, Int, Int) {
+  corners = [(near.0, far.1), (far.0, near.1), far]
+  (
+    corners.count(spot => counts.true_count(spot) == 0),
+    corners.count(spot => is_safe(counts.true_count(spot), min_crowd) and not hidden.has(spot)),
+    corners.sum(spot => if is_safe(counts.true_count(spot), min_crowd) and not hidden.has(spot) {
+      counts.true_count(spot)
+    } else {
+      0
+    }),
+  )
+}
+
+spec fn is_cheapest(
+  counts: Counts,
+  hidden: Set<Spot>,
+  near: Spot,
+  far: Spot,
+  min_crowd: Int,
+) -> Bool {
+  every rival: Spot {
+    if counts.is_inside(rival) and can_move_a_report(counts, near, rival) {
+      cost_of(counts, hidden, near, far, min_crowd)
+        <= cost_of(counts, hidden, near, rival, min_crowd)
+    }
+  }
+}
+
+spec fn Cost.parts(self) -> (Int, Int, Int) { (@empty_cells, @lost_cells, @lost_reports) }
+
+// What the search for the cheapest rectangle has found when it reaches `next`.
+spec fn is_best_before(
+  next: Spot,
+  best: (Cost, Spot)?,
+  counts: Counts,
+  hidden: Set<Spot>,
+  near: Spot,
+  min_crowd: Int,
+) -> Bool {
+  is_real = if best is some((cost, far)) {
+    counts.is_inside(far)
+      and can_move_a_report(counts, near, far)
+      and cost.parts() == cost_of(counts, hidden, near, far, min_crowd)
+  } else {
+    true
+  }
+
+  is_real and every rival: Spot {
+    if rival < next and counts.is_inside(rival) and can_move_a_report(counts, near, rival) {
+      best is some((cost, _)) and cost.parts() <= cost_of(counts, hidden, near, rival, min_crowd)
+    }
+  }
+}
+
+// ## Lemmas
+
 proof fn partners_are_never_alone(table: Protected, line: [Spot]) {
   require every i in 0..line.size {
     if table.hidden.has(line[i]) {
@@ -100,4 +231,114 @@ proof fn rectangles_leave_no_cell_alone(table: Protected) {
 
 proof fn remainder_is_hidden_reports(table: Protected, line: [Spot]) {
   claim table.remainder(line) == hidden_reports(table.counts, table.hidden, line)
+}
+
+// An exposed line has no crowd among its hidden cells, and has at least two of them.
+proof fn exposed_line_is_thin(table: Protected, line: [Spot], min_crowd: Int) {
+  require every spot in line {
+    is_safe(table.counts.true_count(spot), min_crowd) or table.hidden.has(spot)
+  }
+
+  require table.hidden_cells(line) != 1, is_exposed(table.counts, table.hidden, line, min_crowd)
+  claim table.counts.is_thin(line, min_crowd)
+
+  prove every spot in line {
+    not table.hidden.has(spot) or table.counts.true_count(spot) < min_crowd
+  }
+}
+
+proof fn exposed_lines_are_thin(counts: Counts, hidden: Set<Spot>, min_crowd: Int) {
+  require is_all_rectangles(counts, hidden), hides_small_cells(counts, hidden, min_crowd)
+  claim exposed_lines(counts, hidden, min_crowd) <= counts.thin_lines(min_crowd)
+
+  table = Protected { counts, hidden }
+  rectangles_leave_no_cell_alone(table)
+  prove every row in 0..counts.height {
+    if is_exposed(counts, hidden, counts.row_spots(row), min_crowd) {
+      counts.is_thin(counts.row_spots(row), min_crowd)
+    }
+  } by {
+    exposed_line_is_thin(table, counts.row_spots(row), min_crowd)
+  }
+
+  prove every column in 0..counts.width {
+    if is_exposed(counts, hidden, counts.column_spots(column), min_crowd) {
+      counts.is_thin(counts.column_spots(column), min_crowd)
+    }
+  } by {
+    exposed_line_is_thin(table, counts.column_spots(column), min_crowd)
+  }
+}
+
+// Once a line's small cells are hidden, any other that's hidden is empty or a crowd.
+proof fn hiding_more_never_exposes(
+  counts: Counts,
+  before: Set<Spot>,
+  after: Set<Spot>,
+  line: [Spot],
+  min_crowd: Int,
+) {
+  require every spot in line {
+    is_safe(counts.true_count(spot), min_crowd) or before.has(spot)
+  }
+
+  require every spot in before { after.has(spot) }
+  claim hidden_reports(counts, after, line) >= min_crowd
+    or hidden_reports(counts, after, line) == hidden_reports(counts, before, line)
+  claim every spot in line {
+    not after.has(spot) or hidden_reports(counts, after, line) >= counts.true_count(spot)
+  }
+}
+
+proof fn hiding_a_crowd_covers_a_line(
+  counts: Counts,
+  before: Set<Spot>,
+  after: Set<Spot>,
+  spot: Spot,
+  min_crowd: Int,
+) {
+  require hides_small_cells(counts, before, min_crowd),
+    every earlier in before { after.has(earlier) }
+  require counts.is_inside(spot), is_next_cover(counts, before, spot, min_crowd), after.has(spot)
+  claim exposed_lines(counts, after, min_crowd) < exposed_lines(counts, before, min_crowd)
+
+  prove every row in 0..counts.height {
+    if is_exposed(counts, after, counts.row_spots(row), min_crowd) {
+      row != spot.0 and is_exposed(counts, before, counts.row_spots(row), min_crowd)
+    }
+  } by {
+    hiding_more_never_exposes(counts, before, after, counts.row_spots(row), min_crowd)
+    prove counts.row_spots(row)[spot.1] == (row, spot.1)
+  }
+
+  prove every column in 0..counts.width {
+    if is_exposed(counts, after, counts.column_spots(column), min_crowd) {
+      column != spot.1 and is_exposed(counts, before, counts.column_spots(column), min_crowd)
+    }
+  } by {
+    hiding_more_never_exposes(counts, before, after, counts.column_spots(column), min_crowd)
+    prove counts.column_spots(column)[spot.0] == (spot.0, column)
+  }
+
+  fewer_pass(
+    counts.height,
+    spot.0,
+    row => is_exposed(counts, after, counts.row_spots(row), min_crowd),
+    row => is_exposed(counts, before, counts.row_spots(row), min_crowd),
+  )
+  fewer_pass(
+    counts.width,
+    spot.1,
+    column => is_exposed(counts, after, counts.column_spots(column), min_crowd),
+    column => is_exposed(counts, before, counts.column_spots(column), min_crowd),
+  )
+}
+
+proof fn fewer_pass(size: Int, lost: Int, now: fn(Int) -> Bool, earlier: fn(Int) -> Bool) {
+  require 0 <= lost < size,
+    every i in 0..size {
+      if now(i) { i != lost and earlier(i) }
+    }
+
+  claim range_list(0, size).count(now) + Int(earlier(lost)) <= range_list(0, size).count(earlier)
 }
