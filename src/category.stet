@@ -44,3 +44,18 @@ pub spec fn parent(category: [u8]) -> [u8] {
 
   if is_mix(category) { "other" } else { category.cut('.').0 + ".other" }
 }
+
+pub spec fn is_among(category: [u8], labels: [Category]) -> Bool {
+  any label in labels { label == category }
+}
+
+// The row or column in which a reader would look for a value, given a table's labels.
+pub spec fn label_for(value: [u8], labels: [Category]) -> [u8] {
+  if is_among(value, labels) {
+    value
+  } else if is_among(parent(value), labels) {
+    parent(value)
+  } else {
+    "other"
+  }
+}

@@ -126,6 +126,11 @@ fn Merging.fill_other(edit self, counts: Tally, min_crowd: MinCrowd) {
 // Returns the number of reports in each category that has any.
 pub fn Merging.totals(self, counts: Tally) -> Tally {
   claim every name: Category { (result.get(name) else 0) == @reports_in(name, counts) }
+  claim every value, _ in counts {
+    any name, _ in result { name == @label(value) }
+  }
+
+  claim every name, _ in result { @lists(name) or name == other }
 
   var totals = Tally()
   for value, count in counts { totals.get_or_insert(@category_of(value), 0) += count }

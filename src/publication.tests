@@ -1,3 +1,5 @@
+import ./report { Report }
+
 const first_week = Week { year: 2027, number: 1 }
 
 fn group(size: Size, app: Str, os: Str, device: Str) -> Group {

@@ -31,6 +31,19 @@ pub data Report { app: Text, os: Text, device: Text }
 
 pub Report is Ordered
 
+pub type Attribute = app | os | device
+
+pub fn Report.value(self, attribute: Attribute) -> Str {
+  match attribute {
+    :app => @app
+    :os => @os
+    :device => @device
+  }
+}
+
+// Identical reports, and how many of them came.
+pub data Group { report: Report, size: Size }
+
 // Reads a datagram such as "crowd1 app=7.3 os=android.14 device=phone.arm64".
 pub fn parse(datagram: [u8]) -> Report? {
   ["crowd1", app, os, device] = (try datagram.utf8()).words().list()[..] else return none

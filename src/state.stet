@@ -2,8 +2,8 @@
 import server/saved_state
 import server/store
 import ./crowd { MinCrowd }
-import ./publication { Group, Publication }
-import ./report { Report }
+import ./publication { Publication }
+import ./report { Group, Report }
 import ./week { Week }
 
 // How many different reports a week may have. Any number of apps may send each one.
