@@ -18,6 +18,10 @@ pub spec fn Axis.label(self, report: Report) -> [u8] {
   label_for(report.value(@attribute), @categories)
 }
 
+pub spec fn Axis.is_at(self, position: Int, report: Report) -> Bool {
+  0 <= position < @categories.size and @categories[position] == @label(report)
+}
+
 pub spec fn Axis.reports_in(self, name: [u8], groups: [Group]) -> Int {
   groups.sum(group => if @label(group.report) == name { group.size } else { 0 })
 }
@@ -86,7 +90,7 @@ fn tally(attribute: Attribute, groups: [Group]) -> Tally {
 
 pub fn Axis.position(self, report: Report) -> Int {
   proved require @covers(report)
-  claim 0 <= result < @categories.size and @categories[result] == @label(report)
+  claim @is_at(result, report)
 
   found = @categories.find(@merging.category_of(report.value(@attribute)))
 

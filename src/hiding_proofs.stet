@@ -6,26 +6,28 @@ spec fn Counts.is_inside(self, spot: Spot) -> Bool {
   0 <= spot.0 < @height and 0 <= spot.1 < @width
 }
 
-spec fn Counts.row_spots(self, row: Int) -> [Spot] {
+pub spec fn Counts.row_spots(self, row: Int) -> [Spot] {
   range_list(0, @width).map(column => (row, column))
 }
 
-spec fn Counts.column_spots(self, column: Int) -> [Spot] {
+pub spec fn Counts.column_spots(self, column: Int) -> [Spot] {
   range_list(0, @height).map(row => (row, column))
 }
 
-spec fn Counts.true_count(self, spot: Spot) -> Int { @cells.get(spot) else 0 }
+pub spec fn Counts.true_count(self, spot: Spot) -> Int { @cells.get(spot) else 0 }
 
-spec fn Protected.shown_count(self, spot: Spot) -> Int {
+pub spec fn Protected.shown_count(self, spot: Spot) -> Int {
   if @hidden.has(spot) { 0 } else { @counts.true_count(spot) }
 }
 
-spec fn Counts.total(self, line: [Spot]) -> Int { line.sum(spot => @true_count(spot)) }
+pub spec fn Counts.total(self, line: [Spot]) -> Int { line.sum(spot => @true_count(spot)) }
 
-spec fn Protected.hidden_cells(self, line: [Spot]) -> Int { line.count(spot => @hidden.has(spot)) }
+pub spec fn Protected.hidden_cells(self, line: [Spot]) -> Int {
+  line.count(spot => @hidden.has(spot))
+}
 
 // What a reader gets by subtracting a line's published cells from its total.
-spec fn Protected.remainder(self, line: [Spot]) -> Int {
+pub spec fn Protected.remainder(self, line: [Spot]) -> Int {
   @counts.total(line) - line.sum(spot => @shown_count(spot))
 }
 

@@ -3,8 +3,8 @@ import unicode
 import server/store
 import ./axes { Axis }
 import ./crowd { MinCrowd, is_small }
-import ./hiding
 import ./report { Group }
+import ./tables { Table }
 import ./week { Week }
 
 const hidden_mark = "*"
@@ -31,8 +31,8 @@ pub fn publish(week: Week, groups: [Group], min_crowd: MinCrowd) -> Publication 
     axis => "{figure(axis.merged_reports, min_crowd)} by {axis.attribute.name}"
   )
   summary = "reports: {figure(total, min_crowd)}\nmerged reports: {merged.join(", ")}\n"
-  tables = [app, device].map(rows => table_text(rows, os, groups, min_crowd))
-  Publication { text: "{heading}{summary}\n{tables.join("\n")}" }
+  texts = [app, device].map(rows => table_text(Table(rows, os, groups, min_crowd), min_crowd))
+  Publication { text: "{heading}{summary}\n{texts.join("\n")}" }
 }
 
 // Every count of reports is written by this function.
@@ -42,48 +42,23 @@ fn figure(count: Int, min_crowd: MinCrowd) -> Text {
   "{count}"
 }
 
-fn tabulate(rows: Axis, columns: Axis, groups: [Group]) -> hiding.Counts {
-  proved require every group in groups {
-    rows.covers(group.report) and columns.covers(group.report)
-  }
-
-  var cells = Map<hiding.Spot, Size>()
-  for group in groups {
-    spot = (rows.position(group.report), columns.position(group.report))
-    cells.get_or_insert(spot, 0) += group.size
-  }
-
-  hiding.Counts { height: rows.categories.size, width: columns.categories.size, cells }
-}
-
-// The note below the table has only what a reader could work out from it. In particular, it doesn't
-// say how many of the hidden cells are small.
-fn table_text(rows: Axis, columns: Axis, groups: [Group], min_crowd: MinCrowd) -> Text {
-  proved require every group in groups {
-    rows.covers(group.report) and columns.covers(group.report)
-  }
-
-  table = hiding.protect(tabulate(rows, columns, groups), min_crowd)
-  height = rows.categories.size
-  width = columns.categories.size
-  var lines: List<List<Text>> = [
-    ["{rows.attribute.name}/{columns.attribute.name}"] + columns.categories + ["total"],
-  ]
-  var hidden_cells = 0, shown_reports = 0
+fn table_text(table: Table, min_crowd: MinCrowd) -> Text {
+  Table { rows, columns, .. } = table
+  corner = "{rows.attribute.name}/{columns.attribute.name}"
+  var lines: List<List<Text>> = [[corner] + columns.categories + ["total"]]
   for row, label in rows.categories {
-    cells = List.filled_by(width, column => table.cell(row, column))
-    hidden_cells += cells.count(cell => cell is none)
-    shown_reports += cells.sum(cell => cell else 0)
-    figures = cells.map(cell => cell.map(count => figure(count, min_crowd)) else hidden_mark)
-    lines.push([label] + figures + [figure(table.row_total(row), min_crowd)])
+    figures =
+      table.cells[row].map(cell => cell.map(count => figure(count, min_crowd)) else hidden_mark)
+    lines.push([label] + figures + [figure(table.row_totals[row], min_crowd)])
   }
 
-  column_totals = List.filled_by(width, column => table.column_total(column))
-  total = column_totals.sum()
-  lines.push(["total"] + (column_totals + [total]).map(count => figure(count, min_crowd)))
+  lines.push(
+    ["total"] + (table.column_totals + [table.total]).map(count => figure(count, min_crowd))
+  )
 
+  width = columns.categories.size
   alignments = [unicode.Align.left] + List.filled(width + 1, unicode.Align.right)
-  hidden_reports = figure(total - shown_reports, min_crowd)
-  note = "hidden: {hidden_reports} reports, in {hidden_cells} of {height * width} cells\n"
+  hidden_reports = figure(table.hidden_reports, min_crowd)
+  note = "hidden: {hidden_reports} reports, in {table.hidden_cells} of {rows.categories.size * width} cells\n"
   unicode.format_table(lines, alignments) + note
 }
