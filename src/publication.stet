@@ -2,9 +2,9 @@
 import unicode
 import server/store
 import ./axes { Axis }
-import ./crowd { MinCrowd, is_small }
+import ./crowd { MinCrowd, is_safe, is_small }
 import ./report { Group }
-import ./tables { Table }
+import ./tables { Cell, Table }
 import ./week { Week }
 
 const hidden_mark = "*"
@@ -18,6 +18,25 @@ pub Publication is store.Row
 // The two tables have the same columns, and nothing else in common, so neither says anything about
 // the other's hidden cells. A third table, of app by device, would.
 pub fn publish(week: Week, groups: [Group], min_crowd: MinCrowd) -> Publication {
+  spec reports = groups.sum(group => group.size)
+  spec top = "week: {week.name()}\nminimum crowd: {min_crowd}\n"
+
+  // With less than a crowd, the text doesn't depend on the reports.
+  claim if reports < min_crowd {
+    result.text == top + "withheld: everything, as there were too few reports\n"
+  }
+
+  // Otherwise it has their total, how many were merged, the two tables, and nothing else.
+  claim if reports >= min_crowd {
+    apps = Axis(:app, groups, min_crowd)
+    systems = Axis(:os, groups, min_crowd)
+    devices = Axis(:device, groups, min_crowd)
+    merged = merged_line(apps, systems, devices, min_crowd)
+    first = table_text(Table(apps, systems, groups, min_crowd))
+    second = table_text(Table(devices, systems, groups, min_crowd))
+    result.text == "{top}reports: {reports}\n{merged}\n{first}\n{second}"
+  }
+
   heading = "week: {week.name()}\nminimum crowd: {min_crowd}\n"
   total = groups.sum(group => group.size)
   if total < min_crowd {
@@ -27,38 +46,96 @@ pub fn publish(week: Week, groups: [Group], min_crowd: MinCrowd) -> Publication 
   app = Axis(:app, groups, min_crowd)
   os = Axis(:os, groups, min_crowd)
   device = Axis(:device, groups, min_crowd)
-  merged = [app, os, device].map(
-    axis => "{figure(axis.merged_reports, min_crowd)} by {axis.attribute.name}"
-  )
-  summary = "reports: {figure(total, min_crowd)}\nmerged reports: {merged.join(", ")}\n"
-  texts = [app, device].map(rows => table_text(Table(rows, os, groups, min_crowd), min_crowd))
-  Publication { text: "{heading}{summary}\n{texts.join("\n")}" }
+  summary = "reports: {figure(total, min_crowd)}\n{merged_line(app, os, device, min_crowd)}"
+  app_table = table_text(Table(app, os, groups, min_crowd))
+  device_table = table_text(Table(device, os, groups, min_crowd))
+  Publication { text: "{heading}{summary}\n{app_table}\n{device_table}" }
 }
 
-// Every count of reports is written by this function.
+// Every count of reports is written by this function. The test is proved never to fail, and it
+// still runs, since a count can't be taken back once it's published.
 fn figure(count: Int, min_crowd: MinCrowd) -> Text {
+  proved require is_safe(count, min_crowd)
   require not is_small(count, min_crowd)
+  claim result == "{count}"
 
   "{count}"
 }
 
-fn table_text(table: Table, min_crowd: MinCrowd) -> Text {
-  Table { rows, columns, .. } = table
-  corner = "{rows.attribute.name}/{columns.attribute.name}"
-  var lines: List<List<Text>> = [[corner] + columns.categories + ["total"]]
-  for row, label in rows.categories {
-    figures =
-      table.cells[row].map(cell => cell.map(count => figure(count, min_crowd)) else hidden_mark)
-    lines.push([label] + figures + [figure(table.row_totals[row], min_crowd)])
+fn merged_line(app: Axis, os: Axis, device: Axis, min_crowd: MinCrowd) -> Text {
+  proved require every axis in [app, os, device] { is_safe(axis.merged_reports, min_crowd) }
+  claim result
+    == "merged reports: {app.merged_reports} by app, {os.merged_reports} by os, "
+      + "{device.merged_reports} by device\n"
+
+  by_app = figure(app.merged_reports, min_crowd)
+  by_os = figure(os.merged_reports, min_crowd)
+  by_device = figure(device.merged_reports, min_crowd)
+  "merged reports: {by_app} by app, {by_os} by os, {by_device} by device\n"
+}
+
+fn table_text(table: Table) -> Text {
+  claim result
+    == aligned(words(table))
+      + "hidden: {table.hidden_reports} reports, in {table.hidden_cells} of "
+      + "{table.row_totals.size * table.column_totals.size} cells\n"
+
+  hidden_reports = figure(table.hidden_reports, table.min_crowd)
+  cells = table.rows.categories.size * table.columns.categories.size
+  note = "hidden: {hidden_reports} reports, in {table.hidden_cells} of {cells} cells\n"
+  aligned(words(table)) + note
+}
+
+// Returns the words on each of a table's lines.
+fn words(table: Table) -> List<List<Text>> {
+  spec height = table.rows.categories.size
+  claim result.size == height + 2
+  claim result[0]
+    == ["{table.rows.attribute.name}/{table.columns.attribute.name}"]
+      + table.columns.categories
+      + ["total"]
+  claim every row, label in table.rows.categories {
+    spells(result[row + 1], label, table.cells[row], table.row_totals[row])
   }
 
-  lines.push(
-    ["total"] + (table.column_totals + [table.total]).map(count => figure(count, min_crowd))
-  )
+  claim result[height + 1].size == table.column_totals.size + 2
+    and result[height + 1][0] == "total"
+    and (every column, total in table.column_totals { result[height + 1][column + 1] == "{total}" })
+    and result[height + 1][table.column_totals.size + 1] == "{table.total}"
 
-  width = columns.categories.size
-  alignments = [unicode.Align.left] + List.filled(width + 1, unicode.Align.right)
-  hidden_reports = figure(table.hidden_reports, min_crowd)
-  note = "hidden: {hidden_reports} reports, in {table.hidden_cells} of {rows.categories.size * width} cells\n"
-  unicode.format_table(lines, alignments) + note
+  Table { min_crowd, rows, columns, .. } = table
+  top = ["{rows.attribute.name}/{columns.attribute.name}"] + columns.categories + ["total"]
+  middle = List.filled_by(
+    rows.categories.size,
+    row => row_words(rows.categories[row], table.cells[row], table.row_totals[row], min_crowd),
+  )
+  totals = table.column_totals.map(total => figure(total, min_crowd))
+  bottom = ["total"] + totals + [figure(table.total, min_crowd)]
+  [top] + middle + [bottom]
+}
+
+fn row_words(label: Str, cells: [Cell], total: Int, min_crowd: MinCrowd) -> List<Text> {
+  proved require tables.is_safe_line(cells, total, min_crowd)
+  claim spells(result, label, cells, total)
+
+  figures = cells.map(cell => cell.map(count => figure(count, min_crowd)) else hidden_mark)
+  ["{label}"] + figures + [figure(total, min_crowd)]
+}
+
+// Whether a line is a label, then each cell's count or a star, and then a total.
+spec fn spells(line: [Text], label: Str, cells: [Cell], total: Int) -> Bool {
+  line.size == cells.size + 2
+    and line[0] == label
+    and line[cells.size + 1] == "{total}"
+    and every column, cell in cells {
+      if cell is some(count) { line[column + 1] == "{count}" } else { line[column + 1] == "*" }
+    }
+}
+
+// The proofs stop here: that this only adds spaces and line ends is tested.
+fn aligned(lines: [List<Text>]) -> Text {
+  unicode.format_table(
+    lines,
+    [unicode.Align.left] + List.filled(lines[0].size - 1, unicode.Align.right),
+  )
 }
