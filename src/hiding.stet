@@ -32,6 +32,8 @@ pub type Protected { counts: Counts, hidden: Set<Spot> }
 
 // Every row and every column has to add up to a crowd, as it does after merging.
 pub fn protect(counts: Counts, min_crowd: MinCrowd) -> Protected {
+  proved require counts.has_safe_totals(min_crowd)
+  claim terminates
   claim identical(result.counts, counts)
 
   // A published cell has its true count, which is zero or a crowd.
@@ -94,6 +96,7 @@ pub fn protect(counts: Counts, min_crowd: MinCrowd) -> Protected {
 }
 
 fn hide_small_cells(counts: Counts, min_crowd: MinCrowd) -> Set<Spot> {
+  proved require counts.has_safe_totals(min_crowd)
   claim is_all_rectangles(counts, result) and hides_small_cells(counts, result, min_crowd)
   claim result.size <= 4 * counts.small_cells(min_crowd)
   spec has_small_cell = any spot: Spot { not is_safe(counts.true_count(spot), min_crowd) }
@@ -123,6 +126,7 @@ fn hide_small_cells(counts: Counts, min_crowd: MinCrowd) -> Set<Spot> {
       }
 
       if is_small(counts.at((row, column)), min_crowd) and not hidden.has((row, column)) {
+        proof small_cell_has_a_rectangle(counts, (row, column), min_crowd)
         hide(counts, min_crowd, edit hidden, (row, column))
       }
     }
@@ -133,6 +137,7 @@ fn hide_small_cells(counts: Counts, min_crowd: MinCrowd) -> Set<Spot> {
 
 // Each round hides a crowd in a row or a column that was exposed, and exposes no other.
 fn cover_remainders(counts: Counts, min_crowd: MinCrowd, edit hidden: Set<Spot>) {
+  proved require counts.has_safe_totals(min_crowd)
   proved require is_all_rectangles(counts, hidden) and hides_small_cells(counts, hidden, min_crowd)
   claim is_all_rectangles(counts, hidden) and exposes_no_line(counts, hidden, min_crowd)
   claim hidden.size <= (old hidden).size + 4 * exposed_lines(counts, old hidden, min_crowd)
@@ -143,8 +148,10 @@ fn cover_remainders(counts: Counts, min_crowd: MinCrowd, edit hidden: Set<Spot>)
     invariant is_all_rectangles(counts, hidden) and hides_small_cells(counts, hidden, min_crowd)
     invariant hidden.size + 4 * exposed_lines(counts, hidden, min_crowd) <= most_hidden
     invariant if (old hidden).is_empty() { hidden.is_empty() }
+    decreases exposed_lines(counts, hidden, min_crowd)
 
     spec before = hidden
+    proof cover_has_a_rectangle(counts, hidden, spot, min_crowd)
     hide(counts, min_crowd, edit hidden, spot)
     proof hiding_a_crowd_covers_a_line(counts, before, hidden, spot, min_crowd)
   }
@@ -153,6 +160,7 @@ fn cover_remainders(counts: Counts, min_crowd: MinCrowd, edit hidden: Set<Spot>)
 // A total less its published cells gives the sum of the hidden ones. If that's a small group in
 // some row or column, this returns another cell to hide there.
 fn next_to_hide(counts: Counts, min_crowd: MinCrowd, hidden: Set<Spot>) -> Spot? {
+  proved require counts.has_safe_totals(min_crowd)
   claim if result is some(spot) { counts.is_inside(spot) and counts.at(spot) > 0 }
   claim if result is some(spot) { is_next_cover(counts, hidden, spot, min_crowd) }
   claim if result is none { exposes_no_line(counts, hidden, min_crowd) }
@@ -182,16 +190,22 @@ fn hidden_sum(counts: Counts, hidden: Set<Spot>, line: [Spot]) -> Int {
 }
 
 fn smallest_shown(counts: Counts, hidden: Set<Spot>, line: [Spot]) -> Spot {
+  proved require hidden_reports(counts, hidden, line) < counts.total(line)
   claim line.has(result) and is_smallest_shown(counts, hidden, line, result)
 
   shown = line.filter(spot => counts.at(spot) > 0 and not hidden.has(spot))
-  shown.min_by(spot => counts.at(spot)) else panic("the whole row or column is a crowd")
+  smallest = shown.min_by(spot => counts.at(spot))
+
+  // So the panic is never reached.
+  prove smallest is not none
+
+  smallest else panic("the whole row or column is a crowd")
 }
 
 // Hides a cell that has reports, along with the three others that cost the least to protect it.
 fn hide(counts: Counts, min_crowd: MinCrowd, edit hidden: Set<Spot>, spot: Spot) {
   proved require counts.is_inside(spot)
-  proved require not hidden.has(spot)
+  proved require not hidden.has(spot) and has_a_rectangle(counts, spot)
   proved require not is_safe(counts.true_count(spot), min_crowd)
     or is_next_cover(counts, hidden, spot, min_crowd)
   claim hidden.has(spot) and every earlier in old hidden { hidden.has(earlier) }
@@ -207,8 +221,12 @@ fn hide(counts: Counts, min_crowd: MinCrowd, edit hidden: Set<Spot>, spot: Spot)
   }
 
   (row, column) = spot
-  (far_row, far_column) = cheapest_far_corner(counts, min_crowd, hidden, spot)
-    else panic("another row and another column have reports")
+  cheapest = cheapest_far_corner(counts, min_crowd, hidden, spot)
+
+  // So the panic is never reached.
+  prove cheapest is not none
+
+  (far_row, far_column) = cheapest else panic("another row and another column have reports")
   hidden.add((row, column))
   hidden.add((row, far_column))
   hidden.add((far_row, column))
@@ -244,6 +262,7 @@ fn cheapest_far_corner(
     counts.is_inside(far) and can_move_a_report(counts, spot, far)
   }
 
+  claim if has_a_rectangle(counts, spot) { result is not none }
   claim if result is some(far) { is_cheapest(counts, hidden, spot, far, min_crowd) }
 
   (row, column) = spot

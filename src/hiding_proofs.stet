@@ -22,6 +22,11 @@ pub spec fn Protected.shown_count(self, spot: Spot) -> Int {
 
 pub spec fn Counts.total(self, line: [Spot]) -> Int { line.sum(spot => @true_count(spot)) }
 
+pub spec fn Counts.has_safe_totals(self, min_crowd: Int) -> Bool {
+  (every row in 0..@height { is_safe(@total(@row_spots(row)), min_crowd) })
+    and every column in 0..@width { is_safe(@total(@column_spots(column)), min_crowd) }
+}
+
 pub spec fn Protected.hidden_cells(self, line: [Spot]) -> Int {
   line.count(spot => @hidden.has(spot))
 }
@@ -40,6 +45,12 @@ spec fn can_move_a_report(counts: Counts, near: Spot, far: Spot) -> Bool {
   diagonal = min(counts.true_count(near), counts.true_count(far))
   other_diagonal = min(counts.true_count((near.0, far.1)), counts.true_count((far.0, near.1)))
   near.0 != far.0 and near.1 != far.1 and max(diagonal, other_diagonal) >= 1
+}
+
+spec fn has_a_rectangle(counts: Counts, near: Spot) -> Bool {
+  any far: Spot {
+    counts.is_inside(far) and can_move_a_report(counts, near, far)
+  }
 }
 
 // Each hidden cell is a corner of such a rectangle, whose other corners are hidden too.
@@ -343,4 +354,55 @@ proof fn fewer_pass(size: Int, lost: Int, now: fn(Int) -> Bool, earlier: fn(Int)
     }
 
   claim range_list(0, size).count(now) + Int(earlier(lost)) <= range_list(0, size).count(earlier)
+}
+
+// A small cell isn't the only one with reports in a line whose total is safe.
+proof fn small_cell_has_company(counts: Counts, line: [Spot], at: Int, min_crowd: Int) {
+  require 0 <= at < line.size, not is_safe(counts.true_count(line[at]), min_crowd)
+  require is_safe(counts.total(line), min_crowd)
+  claim any i in 0..line.size { i != at and counts.true_count(line[i]) > 0 }
+}
+
+// Its company in its row and in its column are the ends of a diagonal.
+proof fn small_cell_has_a_rectangle(counts: Counts, spot: Spot, min_crowd: Int) {
+  require counts.has_safe_totals(min_crowd), counts.is_inside(spot)
+  require not is_safe(counts.true_count(spot), min_crowd)
+  claim has_a_rectangle(counts, spot)
+
+  small_cell_has_company(counts, counts.row_spots(spot.0), spot.1, min_crowd)
+  small_cell_has_company(counts, counts.column_spots(spot.1), spot.0, min_crowd)
+}
+
+proof fn exposed_line_has_a_small_cell(
+  counts: Counts,
+  hidden: Set<Spot>,
+  line: [Spot],
+  min_crowd: Int,
+) {
+  claim if is_exposed(counts, hidden, line, min_crowd) {
+    any cell in line {
+      hidden.has(cell) and not is_safe(counts.true_count(cell), min_crowd)
+    }
+  }
+}
+
+// An exposed line has a small cell. That has company in the line that crosses it, which makes a
+// diagonal with the cover.
+proof fn cover_has_a_rectangle(counts: Counts, hidden: Set<Spot>, spot: Spot, min_crowd: Int) {
+  require counts.has_safe_totals(min_crowd), counts.is_inside(spot)
+  require is_next_cover(counts, hidden, spot, min_crowd)
+  claim has_a_rectangle(counts, spot)
+
+  row = counts.row_spots(spot.0)
+  column = counts.column_spots(spot.1)
+  exposed_line_has_a_small_cell(counts, hidden, row, min_crowd)
+  exposed_line_has_a_small_cell(counts, hidden, column, min_crowd)
+  if row.first_where(cell => hidden.has(cell) and not is_safe(counts.true_count(cell), min_crowd))
+      is some(small) {
+    small_cell_has_company(counts, counts.column_spots(small.1), small.0, min_crowd)
+  } else if column.first_where(
+    cell => hidden.has(cell) and not is_safe(counts.true_count(cell), min_crowd)
+  ) is some(small) {
+    small_cell_has_company(counts, counts.row_spots(small.0), small.1, min_crowd)
+  }
 }

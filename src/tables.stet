@@ -85,6 +85,7 @@ pub fn Table.new(rows: Axis, columns: Axis, groups: [Group], min_crowd: MinCrowd
   claim result.has_cells_of(hiding.protect(tabulate(rows, columns, groups), min_crowd))
 
   counts = tabulate(rows, columns, groups)
+  proof lines_add_up(counts, rows, columns, groups, min_crowd)
   protected = hiding.protect(counts, min_crowd)
   cells = List.filled_by(
     counts.height,
@@ -96,7 +97,6 @@ pub fn Table.new(rows: Axis, columns: Axis, groups: [Group], min_crowd: MinCrowd
   hidden_reports = total - cells.sum(line => line.sum(cell => cell else 0))
   hidden_cells = cells.sum(line => line.count(cell => cell is none))
 
-  proof lines_add_up(counts, rows, columns, groups, min_crowd)
   prove every row, name in rows.categories { row_totals[row] == rows.reports_in(name, groups) }
   prove every column, name in columns.categories {
     column_totals[column] == columns.reports_in(name, groups)
