@@ -10,8 +10,12 @@ import server/listener
 import server/saved_state
 import ./collector
 import ./crowd { MinCrowd }
+import ./publication
 import ./readers
-import ./state { database }
+import ./state { State, database }
+
+// Tables are only made by closing a week, so that function's claims cover all that are saved.
+claim never uses publication.publish except [State.close_week]
 
 data Options is cli.Cli {
   reports: net.Address,      // where apps send reports, over UDP

@@ -52,6 +52,11 @@ fn State.count(edit self, week: Week, report: Report, times: Size) -> Bool {
   claim (@open.row((week, report)) else 0) == if result { was + times } else { was }
   claim @open.differs_only_at(old @open, (week, report))
 
+  // It only refuses for those two reasons.
+  spec has_room = (old self).open.row((week, report)) is not none
+    or (old self).open.count_in(:under(week)) < max_groups
+  claim result == (has_room and @closed.row(week) is none)
+
   if @closed.has(week) { return false }
   earlier = @open.get((week, report))
   if earlier is none and @open.count_under(week) >= max_groups { return false }
@@ -63,15 +68,28 @@ fn State.count(edit self, week: Week, report: Report, times: Size) -> Bool {
 pub fn State.count_all(edit self, counts: Map<(Week, Report), Size>) -> Int {
   claim @only_counted_since(old self)
 
+  // Each group is counted once or not at all, and nothing else is.
+  claim every key: (Week, Report) {
+    @size_of(key) == (old self).size_of(key)
+      or @size_of(key) == (old self).size_of(key) + (counts.get(key) else 0)
+  }
+
   var refused = 0
   for (week, report), times in counts {
     invariant @only_counted_since(old self)
+    invariant every key: (Week, Report) {
+      @size_of(key) == (old self).size_of(key)
+        or (not _rest.has(key)
+          and @size_of(key) == (old self).size_of(key) + (counts.get(key) else 0))
+    }
 
     if not @count(week, report, times) { refused += times }
   }
 
   refused
 }
+
+spec fn State.size_of(self, key: (Week, Report)) -> Int { @open.row(key) else 0 }
 
 // Nothing has changed but the counts of weeks that aren't closed.
 spec fn State.only_counted_since(self, before: State) -> Bool {
@@ -82,14 +100,41 @@ spec fn State.only_counted_since(self, before: State) -> Bool {
 
 // Returns the earliest week that's over and still has to be published.
 pub fn State.week_to_close(self, now: Moment) -> Week? {
+  claim if result is some(week) { week < Week.at(now) }
+  claim if result is none {
+    every key: (Week, Report) { @open.row(key) is none or key.0 >= Week.at(now) }
+  }
+
   (week, _) = try @open.all().limit(1).keys().first()
   if week < Week.at(now) { week } else { none }
 }
 
 // Replaces that week's reports with its tables, and returns which week it was.
 pub fn State.close_week(edit self, now: Moment, min_crowd: MinCrowd) -> Week? {
+  claim result == (old self).week_to_close(now)
+
+  // The week's tables are made from its own reports, with each counted once.
+  claim if result is some(week) {
+    tables = publication.publish(week, (old self).groups(week), min_crowd)
+    @closed.row(week)?.text == tables.text
+  }
+
+  // The other weeks keep theirs.
+  claim every key: (Week, Report) { result == key.0 or @size_of(key) == (old self).size_of(key) }
+
   week = try @week_to_close(now)
-  groups = @open.remove_range(:under(week)).map(((key, size)) => Group { report: key.1, size })
-  @closed.insert(week, publication.publish(week, groups, min_crowd))
+  @closed.insert(week, publication.publish(week, @groups(week), min_crowd))
+  _ = @open.remove_range(:under(week))
   week
+}
+
+fn State.groups(self, week: Week) -> List<Group> {
+  // Each of the week's reports is listed once, with its count, and nothing else is.
+  claim result.all_distinct(group => group.report)
+  claim every group in result { @open.row((week, group.report)) == group.size }
+  claim every report: Report {
+    @open.row((week, report)) is none or any group in result { group.report == report }
+  }
+
+  @open.all().under(week).to_list().map(((key, size)) => Group { report: key.1, size })
 }
