@@ -110,6 +110,32 @@ test "an open week looks the same with reports as without" {
   })
 }
 
+// Returns all that a reader can get while the first week's reports wait, and once it has closed.
+fn replies_with_open_reports(datagram: Str, times: Int) -> Text {
+  var replies = ""
+  with_server(() => {
+    requests = "WEEKS\nGET 2027-W01\nGET 2027-W02\nGET 2027-W03\nGET"
+    send(android, 12)
+    send(iphone, 3)
+    replies += ask(requests)
+    move_clock(day * 7)
+    send(datagram, times)
+    replies += ask(requests)
+    wait_for_save()
+    replies += ask(requests)
+    send_sigterm()
+    start([])
+    replies += ask(requests)
+  })
+
+  replies
+}
+
+test "no reply depends on the open week's reports, even as the week before it closes" {
+  replies = replies_with_open_reports(each(android, iphone), each(1, 30))
+  expect replies.contains("reports: 15\n") and replies == replies_with_open_reports(android, 0)
+}
+
 test "a report belongs to the week in which it arrived, whenever it's saved" {
   with_server(() => {
     set_clock("2027-01-10T23:59:59Z")

@@ -2,7 +2,9 @@
 // `ERR word`.
 import net
 import server/listener
-import ./state { ClosedWeeks, database }
+import server/saved_state
+import ./report { Report }
+import ./state { ClosedWeeks, State, database }
 import ./week { Week }
 
 const max_line_size = 256
@@ -25,6 +27,15 @@ fn parse_request(line: [u8]) -> Request? {
 
 // This is given only the closed weeks, so a reply can't depend on the reports of an open one.
 fn reply(closed: ClosedWeeks, request: Request) -> Text {
+  // A closed week is sent just as it was saved, and any other week gets one fixed refusal.
+  claim if request is :get(week) {
+    if closed.row(week) is some(saved) {
+      result == "OK {saved.text.count("\n")}\n{saved.text}"
+    } else {
+      result == "ERR unpublished\n"
+    }
+  }
+
   match request {
     :list_weeks => listing(closed.all().keys().map(week => "{week.name()}\n").join(""))
     :get(week) => {
@@ -36,7 +47,35 @@ fn reply(closed: ClosedWeeks, request: Request) -> Text {
 
 fn listing(lines: Str) -> Text { "OK {lines.count("\n")}\n{lines}" }
 
+// Whichever reports are counted, no reply changes. Nothing calls this: it's here to be proved.
+pub fn open_reports_change_no_reply(
+  edit state: State,
+  counts: Map<(Week, Report), Size>,
+  line: [u8],
+) -> Bool fails nothing {
+  claim result
+
+  request = parse_request(line) else return true
+  before = reply(state.closed, request)
+  _ = state.count_all(counts)
+  reply(state.closed, request) == before
+}
+
 pub fn handle_connection(edit connection: listener.Connection) {
+  // A reader is sent nothing but a fixed refusal, or `reply`'s answer to the line that it sent.
+  claim never uses network.io except [
+    listener.Connection.read_line,
+    listener.Connection.send,
+    listener.Connection.mark_idle,
+  ]
+  claim before listener.Connection.send(_, sent) {
+    last listener.Connection.read_line returned asked and match parse_request(asked) {
+      some(request) => last saved_state.Database<State>.state returned saved
+        and sent == reply(saved.closed, request)
+      none => sent == "ERR bad-request\n"
+    }
+  }
+
   loop {
     connection.mark_idle()
     line = connection.read_line(max_line_size)
@@ -49,6 +88,8 @@ pub fn handle_connection(edit connection: listener.Connection) {
 }
 
 pub fn send_goodbye(socket: net.Conn, reason: listener.EndReason) {
+  claim never uses saved_state.Store
+
   match reason {
     :full => _ = Net.write(socket, "ERR busy\n")
     :too_long => _ = Net.write(socket, "ERR bad-request\n")
