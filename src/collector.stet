@@ -1,5 +1,6 @@
 // Receives reports, saves their counts, and closes each week. One loop does all three in turn, so a
 // report that was received in a week has been saved by the time that the week closes.
+import error
 import net
 import tasks
 import server/rules
@@ -17,6 +18,15 @@ const max_datagram_size = 512
 type Batch { counts: Map<(Week, Report), Size> = Map(), malformed: Size = 0, overflowed: Size = 0 }
 
 fn Batch.add(edit self, datagram: [u8], now: Moment) {
+  // A datagram adds at most one report, which is the one that it holds, in the week that it came.
+  claim every key: (Week, Report) {
+    was = (old @counts).get(key) else 0
+    is_its_own = key.0 == Week.at(now) and report.parse(datagram) == key.1
+    (@counts.get(key) else 0) == was + Int(is_its_own and @overflowed == old @overflowed)
+  }
+
+  claim @overflowed == old @overflowed or (old @counts).size >= state.max_groups
+
   parsed = report.parse(datagram) else {
     @malformed += 1
     return
@@ -62,6 +72,9 @@ fn receive(socket: net.Socket, edit batch: Batch) {
 // Empties the batch, unless it certainly wasn't saved. If that's in doubt, it's better to lose the
 // reports than to count them twice, which could make a small group look like a crowd.
 fn save(edit batch: Batch) {
+  claim count_all.calls.size == 1
+  claim batch.counts.is_empty() or any count_all failed error.Error(e) { e.had_no_effect() }
+
   refused = count_all(batch.counts) catch e {
     if e.had_no_effect() {
       return Log.line("couldn't save reports, and will try again: {e}")

@@ -3,6 +3,8 @@ import time
 import server/scenarios {
   checkpoint, day, move_clock, power_loss, send_sigterm, set_disk_fault, start, wait, write_bytes,
 }
+import ./report { Group, Report }
+import ./week { Week }
 
 with scenarios
 
@@ -319,5 +321,52 @@ test "a report that a fault caught as it was being saved is erased too" {
     end_week()
     expect total() is some(10 | 41)
     expect scenarios.count_files_containing("987.654") == 0
+  })
+}
+
+// ## The server, compared with a plain list
+
+type Pick = Int where 0 <= it <= 1
+type Times = Int where 1 <= it <= 12
+type Action = send(app: Pick, os: Pick, device: Pick, times: Times) | end_week | restart | cut_power
+type Actions = List<Action> where it.size <= 12
+
+test "each week's tables are made from the reports that were sent in it" (actions: Actions) {
+  set_time_limit(120s)
+  with_server(() => {
+    var weeks: List<List<Group>> = [[]]
+    for action in actions + [:end_week] {
+      match action {
+        :send(app, os, device, times) => {
+          sent = Report { app: "7.{app}", os: "ios.{os}", device: ["other", "phone.x64"][device] }
+          send("crowd1 app={sent.app} os={sent.os} device={sent.device}", times)
+          weeks[weeks.size - 1].push(Group { report: sent, size: times })
+        }
+        :end_week => {
+          end_week()
+          weeks.push([])
+        }
+        :restart => {
+          send_sigterm()
+          start([])
+        }
+        :cut_power => {
+          wait_for_save()
+          power_loss()
+          start([])
+        }
+      }
+    }
+
+    for at, groups in weeks {
+      week = Week { year: 2027, number: at + 1 }
+      tables = publication.publish(week, groups, 10).text
+      expect ask("GET {week.name()}")
+        == if groups.is_empty() {
+          "ERR unpublished\n"
+        } else {
+          "OK {tables.lines().size}\n{tables}"
+        }
+    }
   })
 }
