@@ -45,14 +45,20 @@ pub fn Axis.new(attribute: Attribute, groups: [Group], min_crowd: MinCrowd) -> A
     == groups.sum(group => if is_mix(result.label(group.report)) { group.size } else { 0 })
   claim is_safe(result.merged_reports, min_crowd)
 
+  // It merges what the merging step chose, so that step's claims are about this axis too.
+  claim identical(result.merging, merging.choose(tally(attribute, groups), min_crowd))
+
   counts = tally(attribute, groups)
   chosen = merging.choose(counts, min_crowd)
   totals = chosen.totals(counts)
   categories = totals.keys().sorted_by(category.sort_key)
+
+  // So looking one up can't panic.
+  prove every name in categories { totals.has(name) }
+
   merged_reports = categories.sum(name => if category.is_exact(name) { 0 } else { totals[name] })
   axis = Axis { attribute, categories, merged_reports, merging: chosen }
   prove axis.categories.all_distinct(name => name)
-  prove every name in axis.categories { totals.has(name) }
   prove every name, _ in totals { axis.categories.has(name) }
   prove every group in groups { axis.covers(group.report) } by {
     prove counts.has(group.report.value(attribute))

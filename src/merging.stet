@@ -115,6 +115,10 @@ fn Merging.fill_other(edit self, counts: Tally, min_crowd: MinCrowd) {
   if not is_small(totals.get(other) else 0, min_crowd) { return }
 
   candidates = @listed.keys().filter(name => not @listed.has(category.broader(name)))
+
+  // So looking one up can't panic.
+  prove every name in candidates { totals.has(name) }
+
   if candidates.min_by(name => (totals[name], name[..])) is some(smallest) {
     @listed.swap_remove(smallest)
     proof unlisting_fills_other(old self, self, counts, smallest)

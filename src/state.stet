@@ -74,6 +74,11 @@ pub fn State.count_all(edit self, counts: Map<(Week, Report), Size>) -> Int {
       or @size_of(key) == (old self).size_of(key) + (counts.get(key) else 0)
   }
 
+  // A group is only left out if its week is closed or full.
+  claim every key, times in counts {
+    @size_of(key) == (old self).size_of(key) + times or @is_closed_or_full(key.0)
+  }
+
   var refused = 0
   for (week, report), times in counts {
     invariant @only_counted_since(old self)
@@ -83,6 +88,10 @@ pub fn State.count_all(edit self, counts: Map<(Week, Report), Size>) -> Int {
           and @size_of(key) == (old self).size_of(key) + (counts.get(key) else 0))
     }
 
+    invariant every key, size in counts {
+      _rest.has(key) or @size_of(key) == (old self).size_of(key) + size or @is_closed_or_full(key.0)
+    }
+
     if not @count(week, report, times) { refused += times }
   }
 
@@ -90,6 +99,10 @@ pub fn State.count_all(edit self, counts: Map<(Week, Report), Size>) -> Int {
 }
 
 spec fn State.size_of(self, key: (Week, Report)) -> Int { @open.row(key) else 0 }
+
+spec fn State.is_closed_or_full(self, week: Week) -> Bool {
+  @closed.row(week) is not none or @open.count_in(:under(week)) >= max_groups
+}
 
 // Nothing has changed but the counts of weeks that aren't closed.
 spec fn State.only_counted_since(self, before: State) -> Bool {
