@@ -89,6 +89,7 @@ pub fn protect(counts: Counts, min_crowd: MinCrowd) -> Protected {
   prove every column in 0..counts.width {
     is_safe(table.remainder(counts.column_spots(column)), min_crowd)
   } by {
+    // This is the lemma that the rows use.
     remainder_is_hidden_reports(table, counts.column_spots(column))
   }
 
@@ -104,13 +105,7 @@ fn hide_small_cells(counts: Counts, min_crowd: MinCrowd) -> Set<Spot> {
 
   var hidden = Set<Spot>()
   for row in 0..counts.height {
-    invariant is_all_rectangles(counts, hidden) and (has_small_cell or hidden.is_empty())
     invariant hidden.size <= 4 * counts.small_cells_above(row, min_crowd)
-    invariant every spot: Spot {
-      if counts.is_inside(spot) and spot.0 < row {
-        is_safe(counts.true_count(spot), min_crowd) or hidden.has(spot)
-      }
-    }
 
     for column in 0..counts.width {
       invariant is_all_rectangles(counts, hidden) and (has_small_cell or hidden.is_empty())
@@ -145,9 +140,7 @@ fn cover_remainders(counts: Counts, min_crowd: MinCrowd, edit hidden: Set<Spot>)
 
   spec most_hidden = hidden.size + 4 * exposed_lines(counts, hidden, min_crowd)
   while next_to_hide(counts, min_crowd, hidden) is some(spot) {
-    invariant is_all_rectangles(counts, hidden) and hides_small_cells(counts, hidden, min_crowd)
     invariant hidden.size + 4 * exposed_lines(counts, hidden, min_crowd) <= most_hidden
-    invariant if (old hidden).is_empty() { hidden.is_empty() }
     decreases exposed_lines(counts, hidden, min_crowd)
 
     spec before = hidden

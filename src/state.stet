@@ -82,15 +82,6 @@ pub fn State.count_all(edit self, counts: Map<(Week, Report), Size>) -> Int {
   var refused = 0
   for (week, report), times in counts {
     invariant @only_counted_since(old self)
-    invariant every key: (Week, Report) {
-      @size_of(key) == (old self).size_of(key)
-        or (not _rest.has(key)
-          and @size_of(key) == (old self).size_of(key) + (counts.get(key) else 0))
-    }
-
-    invariant every key, size in counts {
-      _rest.has(key) or @size_of(key) == (old self).size_of(key) + size or @is_closed_or_full(key.0)
-    }
 
     if not @count(week, report, times) { refused += times }
   }

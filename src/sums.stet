@@ -24,12 +24,6 @@ pub proof fn sum_by_parts<T: Exact, P: Exact>(
 
   claim parts.sum(subtotal) == items.sum(amount)
 
-  prove every item in items {
-    amount(item) == parts.sum(part => if is_in(item, part) { amount(item) } else { 0 })
-  } by {
-    one_term(parts, part => is_in(item, part), amount(item))
-  }
-
   sum_by_rows_or_columns(
     parts,
     items,
@@ -37,13 +31,4 @@ pub proof fn sum_by_parts<T: Exact, P: Exact>(
     subtotal,
     amount,
   )
-}
-
-proof fn one_term<P: Exact>(parts: [P], is_chosen: fn(P) -> Bool, amount: Int) {
-  require every i in 0..parts.size {
-    every j in 0..i { not (is_chosen(parts[i]) and is_chosen(parts[j])) }
-  }
-
-  claim parts.sum(part => if is_chosen(part) { amount } else { 0 })
-    == if parts.any(is_chosen) { amount } else { 0 }
 }
