@@ -55,21 +55,49 @@ The server closes the connection after `ERR bad-request`, and after `ERR busy` i
 `6.other` is every 6.x that isn't listed, and `other` is everything that isn't listed. So a version with no row may still have users. A `*` is a hidden cell, which may be small, large or empty. A week with less than a crowd says only that everything was withheld.
 
 ## How sure it is
-**Proved,** of any table that comes out of the hiding step:
-- A cell that's shown has its true count, which is zero or a crowd.
-- No row or column has exactly one hidden cell.
-- A row's or a column's total, less the cells that are shown, is zero or a crowd.
+### Proved
+**Of every week that this version closes:**
+- Its text is made from its own saved reports, each counted once. It has the heading, the summary and the two tables, and nothing else. With less than a crowd, it says only that everything was withheld.
+- Each cell that's shown, each total, and the `reports` and `merged reports` lines are those reports added up. The `hidden` line agrees with the table above it.
+- Every count of reports is zero or a crowd, including the totals and the notes.
+- No row or column has exactly one hidden cell, and its total less the cells that are shown is zero or a crowd.
 - Each hidden cell is a corner of a hidden rectangle with reports at both ends of a diagonal, so other counts would give the same totals.
-- Nothing is hidden unless some cell is small.
+- Merging always makes crowds, and hiding always finds its cells and comes to an end, so neither can leave a week unpublished.
 
-**Proved,** of every change to the saved data, and checked again as it's made:
+**Of how much is withheld:**
+- Nothing in a table is hidden unless one of its cells is small.
+- At most four cells are hidden for each small one, and four more for each row or column that has several cells below a crowd which add up to a small group.
+- A rectangle is hidden only for a small cell, or for the smallest cell still shown in a row or a column whose hidden cells add up to a small group. It's the cheapest one for that cell: the fewest empty cells, then the fewest cells lost, then the fewest reports.
+- Of an attribute's values that are crowds, at most one is merged, unless there are more than 50.
+
+**Of replies:**
+- Counting reports in an open week changes no reply to any request.
+- `GET` sends a closed week's saved text as it is, and `ERR unpublished` for any other week.
+
+**Of counting:**
+- A datagram adds at most its own report to the batch that's waiting. Saving a batch adds each of its groups exactly once, or not at all if that week is closed or full.
+- A batch is kept for another try only if the store says that it wasn't saved.
+
+**Of every change to the saved data,** and checked again as it's made:
 - A closed week is never changed or removed.
-- A week is closed only once the server's clock is in a later one. Finding a moment's week is only tested.
-- The stored tables hold no raw counts for a closed week. Erasing them from the files is only tested.
+- A week is closed only once the server's clock is in a later one.
+- The stored tables hold no raw counts for a closed week.
 
-**Checked as it runs:** each count of reports, including the totals and the notes, is zero or a crowd as it's written out. If one weren't, that week and later ones would stay unpublished, and the log would say so.
+### Where the proofs stop
+- They reach the words on each line of a table. Lining those up is a library's job, and is only tested.
+- They start from a parsed report or request, the week that a moment is in, and the minimum crowd that's passed in. Working those out is only tested.
+- They don't say that the fewest possible cells are hidden. In a table with many small cells, the limit above can be more than it has.
+- They say nothing of how long a reply takes. The largest possible week closes in about two seconds, and readers wait meanwhile.
+- They assume that the store and the other libraries work as documented, that memory doesn't run out, and that no count overflows.
 
-**Only tested:** parsing, merging, adding reports up into tables, that hiding always finds its cells, laying out the text, that readers get nothing but closed weeks, and that crashes and disk faults count nothing twice. The largest possible week closes in about two seconds, and readers wait meanwhile.
+### Checked as it runs
+Each count of reports is tested once more as it's written out, though that's proved never to fail. If it did, or closing a week panicked for another reason, that week and later ones would stay unpublished, and the log would say so.
+
+### Only tested
+- Which families are listed, which category joins a small `other`, and the order of rows and columns.
+- That `WEEKS` lists every closed week.
+- The loop that receives reports, saves them and closes weeks, including that crashes and disk faults count nothing twice.
+- That a closed week's reports are erased from the files, even after a crash.
 
 ## What it doesn't protect against
 - Forged reports. Someone who sends some can subtract them again, and so see a small group.
