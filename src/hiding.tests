@@ -52,6 +52,26 @@ test "a cell that links two hidden blocks can't be found by subtracting whole ro
     == "* * * 20 / * * * 20 / 20 20 * * / 20 20 * *"
 }
 
+// ## A reader who subtracts some columns from some rows
+
+// If all the hidden cells of these columns are in these rows, returns how many reports are in the
+// rows' other hidden cells. It uses only what's published.
+fn found_by_subtracting(table: Protected, rows: [Int], columns: [Int]) -> Int? {
+  cells = published(table)
+  for row, line in cells {
+    if not rows.has(row) and columns.any(column => line[column] is none) { return none }
+  }
+
+  rows.sum(row => table.row_total(row) - cells[row].sum(cell => cell else 0))
+    - columns.sum(column => table.column_total(column) - cells.sum(line => line[column] else 0))
+}
+
+test "two rows less two columns don't leave a small group" {
+  // The 2 and the 3 are all that link the top left block to the bottom right one.
+  table = protected([[5, 5, 2, 20], [5, 5, 3, 20], [20, 20, 5, 5], [20, 20, 5, 5]])
+  expect found_by_subtracting(table, [0, 1], [0, 1]) is not some(1..=9)
+}
+
 // ## A reader who tries to work out the hidden cells
 
 type Side = Int where 1 <= it <= 5
