@@ -59,6 +59,14 @@ pub fn protect(counts: Counts, min_crowd: MinCrowd) -> Protected {
     is_safe(result.remainder(counts.column_spots(column)), min_crowd)
   }
 
+  // For all that the published numbers say, any one small cell could be a crowd. So no way of
+  // adding and subtracting them shows that a cell, or a group of cells, is small.
+  claim every spot: Spot {
+    if counts.is_inside(spot) and not is_safe(counts.true_count(spot), min_crowd) {
+      could_be_a_crowd(counts, result.hidden, spot, min_crowd)
+    }
+  }
+
   // Each hidden cell is a corner of a hidden rectangle, around which a report could be moved.
   claim is_all_rectangles(counts, result.hidden)
 

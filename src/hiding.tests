@@ -1,3 +1,5 @@
+import random
+
 fn protected(rows: [List<Int>]) -> Protected {
   var counts = Counts { height: rows.size, width: rows[0].size, cells: Map() }
   for row, cells in rows {
@@ -150,6 +152,30 @@ test "no small cell can be read or worked out" (height: Side, width: Side, sampl
     hidden_cells = line.count(cell => cell is none)
     remainder = totals[at] - line.sum(cell => cell else 0)
     expect if hidden_cells == 0 { remainder == 0 } else { hidden_cells >= 2 and remainder >= 10 }
+  }
+}
+
+// Every choice among a table's rows, or among its columns.
+fn subsets(size: Side) -> List<List<Int>> {
+  positions = List.filled_by(size, at => at)
+  List.filled_by(1 << size, bits => positions.filter(at => ((bits >> at) & 1) == 1))
+}
+
+// Makes a table whose cells are empty, tiny or crowds, so that few reports may link hidden blocks.
+fn uneven_table(height: Side, width: Side, seed: Int) -> List<List<Int>> {
+  var rng = random.new(seed), samples: [Sample; 25] = [0; 25]
+  for edit sample in samples { sample = [8, 9, 9, 10, 13, 18, 20, 24][rng.below(8)] }
+
+  sample_table(height, width, samples)
+}
+
+test "no choice of rows and columns leaves a small group" (seed: Int) {
+  (height, width) = each((3, 5), (4, 4), (5, 5))
+  table = protected(uneven_table(height, width, seed))
+  for rows in subsets(height) {
+    for columns in subsets(width) {
+      expect found_by_subtracting(table, rows, columns) is not some(1..=9)
+    }
   }
 }
 

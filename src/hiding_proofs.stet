@@ -93,6 +93,36 @@ spec fn exposed_lines(counts: Counts, hidden: Set<Spot>, min_crowd: Int) -> Int 
       .count(column => is_exposed(counts, hidden, counts.column_spots(column), min_crowd))
 }
 
+// ## What a reader can't rule out
+
+spec fn change_at(changes: Map<Spot, Int>, spot: Spot) -> Int { changes.get(spot) else 0 }
+
+spec fn change_along(changes: Map<Spot, Int>, line: [Spot]) -> Int {
+  line.sum(spot => change_at(changes, spot))
+}
+
+spec fn keeps_totals(changes: Map<Spot, Int>, counts: Counts) -> Bool {
+  (every row in 0..counts.height { change_along(changes, counts.row_spots(row)) == 0 })
+    and every column in 0..counts.width { change_along(changes, counts.column_spots(column)) == 0 }
+}
+
+// Whether only hidden cells change, and none goes below zero.
+spec fn is_out_of_sight(changes: Map<Spot, Int>, counts: Counts, hidden: Set<Spot>) -> Bool {
+  every spot: Spot {
+    change_at(changes, spot) == 0
+      or (hidden.has(spot) and counts.true_count(spot) + change_at(changes, spot) >= 0)
+  }
+}
+
+// Whether some table has the same totals and the same published cells, and a crowd in this cell.
+spec fn could_be_a_crowd(counts: Counts, hidden: Set<Spot>, spot: Spot, min_crowd: Int) -> Bool {
+  any changes: Map<Spot, Int> {
+    keeps_totals(changes, counts)
+      and is_out_of_sight(changes, counts, hidden)
+      and counts.true_count(spot) + change_at(changes, spot) >= min_crowd
+  }
+}
+
 // ## How much may be hidden
 
 spec fn Counts.small_cells_before(self, row: Int, end: Int, min_crowd: Int) -> Int {
