@@ -8,7 +8,7 @@
 ## Rules that must always hold
 1. No published count of reports is above zero and below the minimum crowd size. That goes for cells, totals and the note on what was withheld.
 2. No row or column with a published total has exactly one hidden cell.
-3. Subtraction doesn't find a small group: the hidden cells of a row or a column add up to a crowd, and no hidden cell has only one value that fits the published numbers.
+3. Subtraction doesn't find a small group: however many rows and columns are combined, the published numbers leave room for a crowd in each small cell. And no hidden cell has only one value that fits them.
 4. Nobody can ask about a week that's still open.
 5. A closed week's tables never change.
 6. The server never counts a datagram twice, since that could make a small group look like a crowd.
@@ -22,6 +22,6 @@
 - A week holds 100,000 different reports, each any number of times. After that, new kinds are dropped and that's logged.
 - An attribute lists at most its 50 largest values and 50 largest families. The rest are merged as rare ones are.
 - If `other` would be a small group, the smallest category that can join it does. So every total is published.
-- Zero is published. An empty cell is hidden as cover only if no rectangle has fewer empty cells.
+- Zero is published. An empty cell is hidden as cover only if no rectangle that would do has fewer empty cells.
 - The note on a table counts its hidden cells. That's a number of cells and not of people, so it may be below the minimum crowd.
 - A datagram may have 512 bytes, and a reader's line 256.

@@ -62,12 +62,14 @@ The server closes the connection after `ERR bad-request`, and after `ERR busy` i
 - Every count of reports is zero or a crowd, including the totals and the notes.
 - No row or column has exactly one hidden cell, and its total less the cells that are shown is zero or a crowd.
 - Each hidden cell is a corner of a hidden rectangle with reports at both ends of a diagonal, so other counts would give the same totals.
+- For each small cell, some table with a crowd there has the same totals and shows the same cells. So no adding and subtracting of a table's rows and columns shows that a cell, or a group of cells, is small.
 - Merging always makes crowds, and hiding always finds its cells and comes to an end, so neither can leave a week unpublished.
 
 **Of how much is withheld:**
 - Nothing in a table is hidden unless one of its cells is small.
-- At most four cells are hidden for each small one, and four more for each row or column that has several cells below a crowd which add up to a small group.
-- A rectangle is hidden only for a small cell, or for the smallest cell still shown in a row or a column whose hidden cells add up to a small group. It's the cheapest one for that cell: the fewest empty cells, then the fewest cells lost, then the fewest reports.
+- To cover the rows and columns one at a time, at most four cells are hidden for each small one, and four more for each row or column that has several cells below a crowd which add up to a small group.
+- Each of those rectangles is for a small cell, or for the smallest cell still shown in a row or a column whose hidden cells add up to a small group. It's the cheapest one for that cell: the fewest empty cells, then the fewest cells lost, then the fewest reports.
+- More are hidden only for a small cell in which a search finds no room for a crowd. Each is the cheapest that can bring it more reports, and it gets at most one for each report that it lacks.
 - Of an attribute's values that are crowds, at most one is merged, unless there are more than 50.
 
 **Of replies:**
@@ -86,8 +88,8 @@ The server closes the connection after `ERR bad-request`, and after `ERR busy` i
 ### Where the proofs stop
 - They reach the words on each line of a table. Lining those up is a library's job, and is only tested.
 - They start from a parsed report or request, the week that a moment is in, and the minimum crowd that's passed in. Working those out is only tested.
-- They don't say that the fewest possible cells are hidden. In a table with many small cells, the limit above can be more than it has.
-- They say nothing of how long a reply takes. The largest possible week closes in about two seconds, and readers wait meanwhile.
+- They don't say that the fewest possible cells are hidden. In a table with many small cells, the limits above can be more than it has.
+- They say nothing of how long a reply takes. The largest week closes in about two seconds. With a minimum crowd of 1,000, a forged one can take a minute. Readers wait meanwhile, and reports may be lost.
 - They assume that the store and the other libraries work as documented, that memory doesn't run out, and that no count overflows.
 
 ### Checked as it runs
@@ -95,6 +97,7 @@ Each count of reports is tested once more as it's written out, though that's pro
 
 ### Only tested
 - Which families are listed, which category joins a small `other`, and the order of rows and columns.
+- That the search for room for a crowd never panics, and finds room wherever there is some. What it finds is checked on every call, so a wrong answer could only hide more.
 - That `WEEKS` lists every closed week.
 - The loop that receives reports, saves them and closes weeks, including that crashes and disk faults count nothing twice.
 - That a closed week's reports are erased from the files, even after a crash.

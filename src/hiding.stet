@@ -2,8 +2,9 @@
 //
 // Cells are always hidden four at a time, at the corners of a rectangle. Reports can be moved from
 // one of its diagonals to the other without changing any total, so no amount of adding and
-// subtracting rows and columns can work out a corner.
-part hiding_proofs
+// subtracting rows and columns can work out a corner. More rectangles are hidden until it can't
+// show that any cell is small either.
+part hiding_guesses, hiding_proofs
 
 import ./crowd { MinCrowd, is_safe, is_small }
 
@@ -74,13 +75,15 @@ pub fn protect(counts: Counts, min_crowd: MinCrowd) -> Protected {
   spec has_small_cell = any spot: Spot { not is_safe(counts.true_count(spot), min_crowd) }
   claim has_small_cell or result.hidden.is_empty()
 
-  // It hides at most four cells for each small one, and four for each row or column whose small
-  // cells may need more cover. A lone small cell with no empty one in line costs just the four.
-  claim result.hidden.size <= 4 * (counts.small_cells(min_crowd) + counts.thin_lines(min_crowd))
+  // Nothing is added to the cover for the rows and columns, unless that leaves a cell in doubt.
+  claim if is_all_covered(counts, min_crowd, cover_lines(counts, min_crowd)) {
+    identical(result.hidden, cover_lines(counts, min_crowd))
+  }
 
-  var hidden = hide_small_cells(counts, min_crowd)
-  proof exposed_lines_are_thin(counts, hidden, min_crowd)
-  cover_remainders(counts, min_crowd, edit hidden)
+  var hidden = cover_lines(counts, min_crowd)
+  spec for_lines = hidden
+  cover_small_cells(counts, min_crowd, edit hidden)
+  proof hiding_more_exposes_no_line(counts, for_lines, hidden, min_crowd)
 
   table = Protected { counts, hidden }
   proof rectangles_leave_no_cell_alone(table)
@@ -102,6 +105,24 @@ pub fn protect(counts: Counts, min_crowd: MinCrowd) -> Protected {
   }
 
   table
+}
+
+// Hides the small cells, and enough others that no one row or column leaves a small group.
+fn cover_lines(counts: Counts, min_crowd: MinCrowd) -> Set<Spot> {
+  proved require counts.has_safe_totals(min_crowd)
+  claim is_all_rectangles(counts, result) and hides_small_cells(counts, result, min_crowd)
+  claim exposes_no_line(counts, result, min_crowd)
+  spec has_small_cell = any spot: Spot { not is_safe(counts.true_count(spot), min_crowd) }
+  claim has_small_cell or result.is_empty()
+
+  // It hides at most four cells for each small one, and four for each row or column whose small
+  // cells may need more cover. A lone small cell with no empty one in line costs just the four.
+  claim result.size <= 4 * (counts.small_cells(min_crowd) + counts.thin_lines(min_crowd))
+
+  var hidden = hide_small_cells(counts, min_crowd)
+  proof exposed_lines_are_thin(counts, hidden, min_crowd)
+  cover_remainders(counts, min_crowd, edit hidden)
+  hidden
 }
 
 fn hide_small_cells(counts: Counts, min_crowd: MinCrowd) -> Set<Spot> {
@@ -221,17 +242,32 @@ fn hide(counts: Counts, min_crowd: MinCrowd, edit hidden: Set<Spot>, spot: Spot)
     }
   }
 
-  (row, column) = spot
   cheapest = cheapest_far_corner(counts, min_crowd, hidden, spot)
 
   // So the panic is never reached.
   prove cheapest is not none
 
-  (far_row, far_column) = cheapest else panic("another row and another column have reports")
-  hidden.add((row, column))
-  hidden.add((row, far_column))
-  hidden.add((far_row, column))
-  hidden.add((far_row, far_column))
+  far_corner = cheapest else panic("another row and another column have reports")
+  hide_corners(counts, edit hidden, spot, far_corner)
+}
+
+fn hide_corners(counts: Counts, edit hidden: Set<Spot>, near: Spot, far: Spot) {
+  proved require counts.is_inside(near)
+    and counts.is_inside(far)
+    and can_move_a_report(counts, near, far)
+  claim if is_all_rectangles(counts, old hidden) { is_all_rectangles(counts, hidden) }
+  claim every cell: Spot {
+    hidden.has(cell)
+      == ((old hidden).has(cell)
+        or ((cell.0 == near.0 or cell.0 == far.0) and (cell.1 == near.1 or cell.1 == far.1)))
+  }
+
+  claim hidden.size <= (old hidden).size + 4
+
+  hidden.add(near)
+  hidden.add((near.0, far.1))
+  hidden.add((far.0, near.1))
+  hidden.add(far)
 }
 
 // What it costs to hide some cells. The fields are compared in order.
@@ -253,6 +289,24 @@ fn Cost.add_cell(edit self, count: Size, is_hidden_anyway: Bool) {
   }
 }
 
+fn rectangle_cost(
+  counts: Counts,
+  min_crowd: MinCrowd,
+  hidden: Set<Spot>,
+  near: Spot,
+  far: Spot,
+) -> Cost {
+  claim result.parts() == cost_of(counts, hidden, near, far, min_crowd)
+
+  var cost = Cost {}
+  for corner in [(near.0, far.1), (far.0, near.1), far] {
+    count = counts.at(corner)
+    cost.add_cell(count, is_small(count, min_crowd) or hidden.has(corner))
+  }
+
+  cost
+}
+
 fn cheapest_far_corner(
   counts: Counts,
   min_crowd: MinCrowd,
@@ -266,7 +320,6 @@ fn cheapest_far_corner(
   claim if has_a_rectangle(counts, spot) { result is not none }
   claim if result is some(far) { is_cheapest(counts, hidden, spot, far, min_crowd) }
 
-  (row, column) = spot
   var best: (Cost, Spot)? = none
   for far_row in 0..counts.height {
     invariant is_best_before((far_row, 0), best, counts, hidden, spot, min_crowd)
@@ -277,13 +330,7 @@ fn cheapest_far_corner(
       far = (far_row, far_column)
       if not is_ambiguous(counts, spot, far) { continue }
 
-      var cost = Cost {}
-      for corner in [(row, far_column), (far_row, column), far] {
-        count = counts.at(corner)
-        cost.add_cell(count, is_small(count, min_crowd) or hidden.has(corner))
-      }
-
-      prove cost.parts() == cost_of(counts, hidden, spot, far, min_crowd)
+      cost = rectangle_cost(counts, min_crowd, hidden, spot, far)
       if best is not some((least, _)) or cost < least { best = (cost, far) }
     }
   }

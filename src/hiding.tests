@@ -70,8 +70,9 @@ fn found_by_subtracting(table: Protected, rows: [Int], columns: [Int]) -> Int? {
 
 test "two rows less two columns don't leave a small group" {
   // The 2 and the 3 are all that link the top left block to the bottom right one.
-  table = protected([[5, 5, 2, 20], [5, 5, 3, 20], [20, 20, 5, 5], [20, 20, 5, 5]])
-  expect found_by_subtracting(table, [0, 1], [0, 1]) is not some(1..=9)
+  rows: List<List<Int>> = [[5, 5, 2, 20], [5, 5, 3, 20], [20, 20, 5, 5], [20, 20, 5, 5]]
+  expect found_by_subtracting(protected(rows), [0, 1], [0, 1]) is not some(1..=9)
+  expect picture(rows) == "* * * 20 / * * * 20 / * 20 * * / 20 20 * *"
 }
 
 // ## A reader who tries to work out the hidden cells
@@ -169,14 +170,15 @@ fn uneven_table(height: Side, width: Side, seed: Int) -> List<List<Int>> {
   sample_table(height, width, samples)
 }
 
+fn exposes_a_small_group(table: Protected, height: Side, width: Side) -> Bool {
+  subsets(height).any(rows => {
+    subsets(width).any(columns => found_by_subtracting(table, rows, columns) is some(1..=9))
+  })
+}
+
 test "no choice of rows and columns leaves a small group" (seed: Int) {
   (height, width) = each((3, 5), (4, 4), (5, 5))
-  table = protected(uneven_table(height, width, seed))
-  for rows in subsets(height) {
-    for columns in subsets(width) {
-      expect found_by_subtracting(table, rows, columns) is not some(1..=9)
-    }
-  }
+  expect not exposes_a_small_group(protected(uneven_table(height, width, seed)), height, width)
 }
 
 // ## A reader who wants to see as much as possible
@@ -202,4 +204,14 @@ test "a lone small cell costs three others, and no three would lose fewer report
       expect lost <= small + rows[row][across] + rows[down][column] + rows[down][across]
     }
   }
+}
+
+test "once the rows and columns are covered, more is hidden only if subtraction calls for it" (
+  seed: Int,
+) {
+  (height, width) = each((3, 5), (4, 4), (5, 5))
+  table = protected(uneven_table(height, width, seed))
+  hidden = cover_lines(table.counts, 10)
+  expect table.hidden == hidden
+    or exposes_a_small_group(Protected { counts: table.counts, hidden }, height, width)
 }

@@ -123,7 +123,50 @@ spec fn could_be_a_crowd(counts: Counts, hidden: Set<Spot>, spot: Spot, min_crow
   }
 }
 
+spec fn is_move(
+  before: Map<Spot, Int>,
+  after: Map<Spot, Int>,
+  near: Spot,
+  far: Spot,
+  reports: Int,
+) -> Bool {
+  every spot: Spot {
+    change_at(after, spot)
+      == change_at(before, spot)
+        + share(spot, near, reports)
+        + share(spot, far, reports)
+        - share(spot, (near.0, far.1), reports)
+        - share(spot, (far.0, near.1), reports)
+  }
+}
+
+spec fn share(spot: Spot, corner: Spot, reports: Int) -> Int {
+  if spot == corner { reports } else { 0 }
+}
+
+spec fn line_share(line: [Spot], corner: Spot, reports: Int) -> Int {
+  if line.has(corner) { reports } else { 0 }
+}
+
+// Whether a rectangle's other diagonal still has reports at both ends.
+spec fn can_bring_a_report(counts: Counts, changes: Map<Spot, Int>, near: Spot, far: Spot) -> Bool {
+  near.0 != far.0
+    and near.1 != far.1
+    and counts.true_count((near.0, far.1)) + change_at(changes, (near.0, far.1)) > 0
+    and counts.true_count((far.0, near.1)) + change_at(changes, (far.0, near.1)) > 0
+}
+
 // ## How much may be hidden
+
+// Whether the search finds room for a crowd in every small cell. That it does so wherever there is
+// room is only tested.
+spec fn is_all_covered(counts: Counts, min_crowd: MinCrowd, hidden: Set<Spot>) -> Bool {
+  every spot: Spot {
+    if counts.is_inside(spot) and not is_safe(counts.true_count(spot), min_crowd) {
+      is_covered(counts, min_crowd, hidden, spot)
+    }
+  }
+}
 
 spec fn Counts.small_cells_before(self, row: Int, end: Int, min_crowd: Int) -> Int {
   range_list(0, end).count(column => not is_safe(@true_count((row, column)), min_crowd))
@@ -434,5 +477,111 @@ proof fn cover_has_a_rectangle(counts: Counts, hidden: Set<Spot>, spot: Spot, mi
     cell => hidden.has(cell) and not is_safe(counts.true_count(cell), min_crowd)
   ) is some(small) {
     small_cell_has_company(counts, counts.row_spots(small.0), small.1, min_crowd)
+  }
+}
+
+// Until a small cell has become a crowd, some other cell in its line has reports left.
+proof fn crowded_line_has_a_giver(
+  counts: Counts,
+  changes: Map<Spot, Int>,
+  line: [Spot],
+  at: Int,
+  min_crowd: Int,
+) {
+  require 0 <= at < line.size, not is_safe(counts.true_count(line[at]), min_crowd)
+  require is_safe(counts.total(line), min_crowd), change_along(changes, line) == 0
+  require counts.true_count(line[at]) + change_at(changes, line[at]) < min_crowd
+  claim any i in 0..line.size {
+    i != at and counts.true_count(line[i]) + change_at(changes, line[i]) > 0
+  }
+
+  prove line.sum(spot => counts.true_count(spot) + change_at(changes, spot)) == counts.total(line)
+
+  sum_without(line, at, spot => counts.true_count(spot) + change_at(changes, spot))
+}
+
+proof fn hiding_more_leaves_room(
+  counts: Counts,
+  before: Set<Spot>,
+  after: Set<Spot>,
+  min_crowd: Int,
+) {
+  require every spot in before { after.has(spot) }
+  claim every spot: Spot {
+    if could_be_a_crowd(counts, before, spot, min_crowd) {
+      could_be_a_crowd(counts, after, spot, min_crowd)
+    }
+  }
+}
+
+proof fn hiding_more_exposes_no_line(
+  counts: Counts,
+  before: Set<Spot>,
+  after: Set<Spot>,
+  min_crowd: Int,
+) {
+  require hides_small_cells(counts, before, min_crowd), exposes_no_line(counts, before, min_crowd)
+  require every spot in before { after.has(spot) }
+  claim exposes_no_line(counts, after, min_crowd)
+
+  prove every row in 0..counts.height {
+    not is_exposed(counts, after, counts.row_spots(row), min_crowd)
+  } by {
+    hiding_more_never_exposes(counts, before, after, counts.row_spots(row), min_crowd)
+  }
+
+  prove every column in 0..counts.width {
+    not is_exposed(counts, after, counts.column_spots(column), min_crowd)
+  } by {
+    hiding_more_never_exposes(counts, before, after, counts.column_spots(column), min_crowd)
+  }
+}
+
+proof fn moving_changes_a_total(
+  line: [Spot],
+  before: Map<Spot, Int>,
+  after: Map<Spot, Int>,
+  near: Spot,
+  far: Spot,
+  reports: Int,
+) {
+  require is_move(before, after, near, far, reports), line.all_distinct(spot => spot)
+  claim change_along(after, line)
+    == change_along(before, line)
+      + line_share(line, near, reports)
+      + line_share(line, far, reports)
+      - line_share(line, (near.0, far.1), reports)
+      - line_share(line, (far.0, near.1), reports)
+
+  if line.size > 0 {
+    moving_changes_a_total(line[..line.size - 1], before, after, near, far, reports)
+  }
+}
+
+// A line has a corner that gains and one that loses, or neither.
+proof fn moving_keeps_totals(
+  counts: Counts,
+  before: Map<Spot, Int>,
+  after: Map<Spot, Int>,
+  near: Spot,
+  far: Spot,
+  reports: Int,
+) {
+  require is_move(before, after, near, far, reports), keeps_totals(before, counts)
+  require counts.is_inside(near), counts.is_inside(far)
+  claim keeps_totals(after, counts)
+
+  prove every row in 0..counts.height { change_along(after, counts.row_spots(row)) == 0 } by {
+    spec line = counts.row_spots(row)
+    prove line[near.1] == (row, near.1) and line[far.1] == (row, far.1)
+    moving_changes_a_total(line, before, after, near, far, reports)
+  }
+
+  prove every column in 0..counts.width {
+    change_along(after, counts.column_spots(column)) == 0
+  } by {
+    spec line = counts.column_spots(column)
+    prove line[near.0] == (near.0, column) and line[far.0] == (far.0, column)
+    moving_changes_a_total(line, before, after, near, far, reports)
   }
 }
