@@ -322,8 +322,6 @@ fn cheapest_far_corner(
 
   var best: (Cost, Spot)? = none
   for far_row in 0..counts.height {
-    invariant is_best_before((far_row, 0), best, counts, hidden, spot, min_crowd)
-
     for far_column in 0..counts.width {
       invariant is_best_before((far_row, far_column), best, counts, hidden, spot, min_crowd)
 

@@ -71,12 +71,6 @@ fn cover_small_cell(counts: Counts, min_crowd: MinCrowd, edit hidden: Set<Spot>,
   (row, column) = spot
   var guess = Guess {}
   while guess.at(counts, spot) < min_crowd and not is_covered(counts, min_crowd, hidden, spot) {
-    invariant is_all_rectangles(counts, hidden)
-      and every earlier in old hidden { hidden.has(earlier) }
-    invariant if is_covered(counts, min_crowd, old hidden, spot) {
-      identical(hidden, old hidden) and change_at(guess.changes, spot) == 0
-    }
-
     invariant keeps_totals(guess.changes, counts) and is_out_of_sight(guess.changes, counts, hidden)
     invariant every cell: Spot {
       if (cell.0 == row) != (cell.1 == column) { change_at(guess.changes, cell) <= 0 }
@@ -197,8 +191,6 @@ fn fill_up(counts: Counts, min_crowd: MinCrowd, hidden: Set<Spot>, spot: Spot) -
     route = shortest_route(counts, hidden, guess, spot) else break
     var near = spot
     for far in route.gainers {
-      invariant keeps_totals(guess.changes, counts) and counts.is_inside(near)
-
       spec before = guess.changes
       guess.move(near, far, route.reports)
       proof moving_keeps_totals(counts, before, guess.changes, near, far, route.reports)
@@ -235,20 +227,12 @@ fn shortest_route(counts: Counts, hidden: Set<Spot>, guess: Guess, spot: Spot) -
     route = copy try routes.get(at)
     end = route.gainers.last() else spot
     for row in 0..counts.height {
-      invariant every known in routes {
-        every cell in known.gainers { counts.is_inside(cell) }
-      }
-
       if has_row[row] { continue }
       reports = min(route.reports, spare_reports(counts, hidden, guess, (row, end.1)))
       if reports == 0 { continue }
 
       has_row[row] = true
       for column in 0..counts.width {
-        invariant every known in routes {
-          every cell in known.gainers { counts.is_inside(cell) }
-        }
-
         if has_column[column] or not hidden.has((row, column)) { continue }
 
         has_column[column] = true

@@ -496,8 +496,6 @@ proof fn crowded_line_has_a_giver(
   }
 
   prove line.sum(spot => counts.true_count(spot) + change_at(changes, spot)) == counts.total(line)
-
-  sum_without(line, at, spot => counts.true_count(spot) + change_at(changes, spot))
 }
 
 proof fn hiding_more_leaves_room(
