@@ -53,8 +53,22 @@ fn is_on_disk(text: Str) -> Bool {
     .any(entry => entry.stat.kind is :file and io.read(entry.path).contains(text))
 }
 
-fn ask(port: net.Port, request: Str) -> Text {
-  reader = net.connect("127.0.0.1", port)
+fn start(program: Str, port: net.Port, take environment: List<exec.EnvVar> = []) -> exec.Child {
+  address = "127.0.0.1:{port}"
+  command = exec.any_program(program, ["--reports", address, "--readers", address])
+  options = exec.Start { output: :pipe, error: :inherit, settings: environment }
+  :started(server) = exec.start(command, options) else panic("the server didn't start")
+  check(Exec.stream(server, :output)?.next() is not none, "the server didn't start")
+  server
+}
+
+fn stop(server: exec.Child) {
+  check(exec.stop(server, :term, 20s) is :exited(0), "the server didn't stop cleanly")
+}
+
+fn ask(port: net.Port, request: Str) -> Text { ask_on(net.connect("127.0.0.1", port), request) }
+
+fn ask_on(reader: net.Conn, request: Str) -> Text {
   reader.add("{request}\n".bytes)
   var reply = ""
   loop {
@@ -72,6 +86,25 @@ fn flood(port: net.Port) {
   }
 }
 
+// Readers who ask for the tables and never read them mustn't use up the memory for everyone else.
+fn check_stalled_readers(program: Str, port: net.Port, request: Str, tables: Str) {
+  server = start(program, port, [exec.EnvVar { name: "STET_MEMORY", value: "48M" }])
+  reader = net.connect("127.0.0.1", port)
+  check(ask_on(reader, request) == tables, "a restart changed the tables")
+
+  var stalled = List<net.Conn>()
+  for _ in 0..400 {
+    stalled.push(net.connect("127.0.0.1", port))
+
+    // This fails if the server has already said that it's busy.
+    _ = Net.write(stalled[stalled.size - 1], "{request}\n".repeat(200))
+    check(ask_on(reader, request) == tables, "stalled readers cut off another")
+  }
+
+  stalled.clear()
+  stop(server)
+}
+
 fn main() {
   program = Env.get("PROGRAM") else panic("PROGRAM isn't set")
   port = settings.port("PORT") else panic("PORT isn't set")
@@ -80,12 +113,7 @@ fn main() {
   save(counts)
   check(is_on_disk(rare_version), "the test can't see reports on the disk")
 
-  address = "127.0.0.1:{port}"
-  command = exec.any_program(program, ["--reports", address, "--readers", address])
-  :started(server) = exec.start(command, exec.Start { output: :pipe, error: :inherit })
-    else panic("the server didn't start")
-  check(Exec.stream(server, :output)?.next() is not none, "the server didn't start")
-
+  server = start(program, port)
   started = Clock.monotonic()
   while ask(port, "WEEKS") == "OK 0\n" {
     check(Clock.monotonic() - started < 50s, "the week didn't close")
@@ -102,6 +130,8 @@ fn main() {
   replies = tasks.map_index(100, _ => ask(port, request))
   check(replies.all(reply => reply == tables), "a closed week changed")
 
-  check(exec.stop(server, :term, 20s) is :exited(0), "the server didn't stop cleanly")
+  stop(server)
   check(not is_on_disk(rare_version), "a closed week's reports are still on the disk")
+
+  check_stalled_readers(program, port, request, tables)
 }
