@@ -10,6 +10,7 @@ import settings
 import tasks
 import server/rules
 import server/saved_state
+import /src/readers
 import /src/report { Report }
 import /src/state { database }
 import /src/week { Week }
@@ -125,6 +126,12 @@ fn main() {
   Console.print("closed after {Clock.monotonic() - started}, with {tables.size} bytes of tables")
   check(tables.contains("\nreports: {counts.values().sum()}\n"), "the total is wrong")
   check(tables.contains(" of 5656 cells\n"), "the table isn't the largest that there can be")
+
+  // A session holds the saved text, the reply that's made from it, and up to 64 KB of earlier ones.
+  check(
+    2 * tables.size + (64 << 10) <= readers.options.memory_per_connection,
+    "the listener would admit more readers than fit",
+  )
 
   flood(port)
   replies = tasks.map_index(100, _ => ask(port, request))
