@@ -11,6 +11,8 @@ const max_line_size = 256
 
 pub const options: listener.Options = listener.Options {
   files_per_connection: 0,
+  // A reader who stops reading leaves the server holding a few copies of a week's tables.
+  memory_per_connection: 256 << 10,
   request_read_timeout: 30s,
   shutdown_timeout: 4s,
 }
