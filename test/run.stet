@@ -106,6 +106,38 @@ fn check_stalled_readers(program: Str, port: net.Port, request: Str, tables: Str
   stop(server)
 }
 
+// Sends requests as fast as they're answered, until it's canceled.
+fn keep_busy(port: net.Port) {
+  reader = net.connect("127.0.0.1", port)
+  requests = "WEEKS\n".repeat(4000)
+  replies_size = ask_on(reader, "WEEKS").size * 4000
+  loop {
+    reader.add(requests.bytes)
+    var unread = replies_size
+    while unread > 0 {
+      unread -= (reader.next() else panic("a reply was cut short")).size
+    }
+  }
+}
+
+// Readers who keep the server busy mustn't keep a new one waiting until they stop.
+fn check_busy_readers(program: Str, port: net.Port, request: Str, tables: Str) {
+  server = start(program, port)
+  was_answered = tasks.cancel_when(
+    () => {
+      _ = tasks.sleep(2s)
+      tasks.limit_waits(10s, () => ask(port, request) == tables) catch _ { false }
+    },
+    () => {
+      _ = tasks.map_index(400, _ => keep_busy(port) catch _ {
+        check(tasks.is_canceled(), "a busy reader was cut off")
+      })
+    },
+  )
+  check(was_answered, "busy readers kept a new one waiting")
+  stop(server)
+}
+
 fn main() {
   program = Env.get("PROGRAM") else panic("PROGRAM isn't set")
   port = settings.port("PORT") else panic("PORT isn't set")
@@ -141,4 +173,5 @@ fn main() {
   check(not is_on_disk(rare_version), "a closed week's reports are still on the disk")
 
   check_stalled_readers(program, port, request, tables)
+  check_busy_readers(program, port, request, tables)
 }
