@@ -97,7 +97,7 @@ Each count of reports is tested once more as it's written out, though that's pro
 
 ### Only tested
 - Which families are listed, which category joins a small `other`, and the order of rows and columns.
-- That the search for room for a crowd never panics, and finds room wherever there is some. What it finds is checked on every call, so a wrong answer could only hide more.
+- That the search for room for a crowd finds it wherever there is some. What it finds is checked on every call, so a wrong answer could only hide more.
 - That `WEEKS` lists every closed week.
 - The loop that receives reports, saves them and closes weeks, including that crashes and disk faults count nothing twice.
 - That a closed week's reports are erased from the files, even after a crash.

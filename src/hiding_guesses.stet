@@ -215,6 +215,10 @@ fn shortest_route(counts: Counts, hidden: Set<Spot>, guess: Guess, spot: Spot) -
 
   var routes: List<Route> = [Route { gainers: [], reports: Int.max_value() }]
   var has_row = List.filled(counts.height, false), has_column = List.filled(counts.width, false)
+
+  // So marking the cell's own row and column can't panic.
+  prove 0 <= spot.0 < has_row.size and 0 <= spot.1 < has_column.size
+
   has_row[spot.0] = true
   has_column[spot.1] = true
 
