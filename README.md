@@ -10,7 +10,7 @@ Apps send one anonymous UDP report a week, with their version, operating system 
     echo 'crowd1 app=7.3 os=android.14 device=phone.arm64' > /dev/udp/127.0.0.1/7400
     exec 3<>/dev/tcp/127.0.0.1/7401; echo WEEKS >&3; head -1 <&3
 
-That prints `OK 0` until the first week closes, a few seconds after Monday 00:00 UTC. Keep the data folder private, since it has the open week's true counts.
+That prints `OK 0` until the first week closes, a few seconds after Monday 00:00 UTC. Keep the data folder private, since it has the open week's true counts. Allow the server 128 MB of memory: a full week takes up to 64 MB to collect and close, and readers may use half of the limit.
 
 ## Reports
 A report is one datagram like the one above, with its fields in that order. It gets no reply, and anything else is ignored.
@@ -93,7 +93,7 @@ The server closes the connection after `ERR bad-request`, and after `ERR busy` i
 - They assume that the store and the other libraries work as documented, that memory doesn't run out, and that no count overflows.
 
 ### Checked as it runs
-Each count of reports is tested once more as it's written out, though that's proved never to fail. If it did, or closing a week panicked for another reason, that week and later ones would stay unpublished, and the log would say so.
+Each count of reports is tested once more as it's written out, though that's proved never to fail. If it did, or closing a week panicked or ran out of memory, that week and later ones would stay unpublished, and the log would say so.
 
 ### Only tested
 - Which families are listed, which category joins a small `other`, and the order of rows and columns.
@@ -101,9 +101,12 @@ Each count of reports is tested once more as it's written out, though that's pro
 - That `WEEKS` lists every closed week.
 - The loop that receives reports, saves them and closes weeks, including that crashes and disk faults count nothing twice.
 - That a closed week's reports are erased from the files, even after a crash.
+- That readers who stall or flood the server don't cut off others, or keep them waiting. They can still take every slot, and then newcomers get `ERR busy`.
 
 ## What it doesn't protect against
-- Forged reports. Someone who sends some can subtract them again, and so see a small group.
-- Outside knowledge. A reader who can guess a hidden cell, such as that no phone runs Windows, or who compares similar weeks, may work out others.
-- Estimates. The totals put bounds on a hidden cell, and knowing how cells are chosen narrows them. With a very small minimum crowd, that can leave just one value.
+- Forged reports. Someone who sends some can subtract them again, and so see a small group. They can also fill a week with made-up kinds, so that real reports are dropped.
+- Outside knowledge. A reader who can guess a hidden cell, such as that no desktop runs Android, or who compares similar weeks, may work out others exactly.
+- Estimates. The totals put bounds on a hidden cell, and knowing how cells are chosen narrows them. That can leave just one value, rarely with a minimum crowd of 10, and often with 2.
+- Knowing that a week was small. One that's withheld had at least one report, since an empty week isn't published.
+- A wrong clock. If it jumps ahead, the open week is published early and the rest of its reports are dropped.
 - The network. Reports aren't encrypted, and those who carry them can see who sent them.
