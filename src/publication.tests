@@ -51,6 +51,93 @@ test "a week with exactly a crowd is published" {
     .contains("reports: 10\n")
 }
 
+// ## Devices that don't exist
+
+// A week's lines with a minimum crowd of 10, and one space between words.
+fn published_lines(groups: [Group]) -> List<Text> {
+  publish(first_week, groups, 10).text.lines().map(line => line.words().list().join(" "))
+}
+
+// The device table's rows and its note.
+fn device_rows(lines: [Text]) -> List<Text> {
+  top = lines.find_where(line => line.starts_with("device/os")) else panic("there's no such table")
+  lines[top + 1..].filter(line => not line.starts_with("total"))
+}
+
+test "a cell that everyone knows is empty isn't used as cover" {
+  // No desktop runs Android, so if that cell were cover, 51 phones less 50 Androids would give
+  // the 1.
+  lines = published_lines([
+    group(50, "7.3", "android.14", "phone.arm64"),
+    group(20, "7.3", "linux.6", "desktop.x64"),
+    group(1, "7.3", "linux.6", "phone.arm64"),
+  ])
+  expect device_rows(lines)
+    == ["phone.arm64 * * 51", "other * * 20", "hidden: 71 reports, in 4 of 4 cells"]
+  expect lines[3] == "merged reports: 0 by app, 0 by os, 20 by device"
+  expect lines[6] == "7.3 50 21 71"
+}
+
+test "a small cell in other can be merged away" {
+  lines = published_lines([
+    group(500, "7.3", "android.14", "phone.arm64"),
+    group(12, "7.3", "android.14", "phone.arm32"),
+    group(300, "7.3", "ios.18", "phone.arm64"),
+    group(200, "7.3", "windows.11", "desktop.x64"),
+    group(1, "7.3", "windows.11", "desktop.x86"),
+  ])
+  expect device_rows(lines)
+    == ["phone.arm64 500 300 0 800", "other 12 0 201 213", "hidden: 0 reports, in 0 of 6 cells"]
+  expect lines[3] == "merged reports: 0 by app, 0 by os, 213 by device"
+}
+
+test "devices are merged until there's cover, and no further" {
+  lines = published_lines([
+    group(500, "7.3", "android.14", "phone.arm64"),
+    group(60, "7.3", "android.14", "phone.arm32"),
+    group(15, "7.3", "android.14", "tablet.arm64"),
+    group(200, "7.3", "linux.6", "desktop.x64"),
+    group(12, "7.3", "linux.6", "desktop.arm64"),
+    group(1, "7.3", "linux.6", "phone.arm64"),
+  ])
+  expect device_rows(lines) == [
+    "desktop.x64 0 200 200",
+    "phone.arm32 60 0 60",
+    "phone.arm64 * * 501",
+    "tablet.arm64 15 0 15",
+    "other * * 12",
+    "hidden: 513 reports, in 4 of 10 cells",
+  ]
+  expect lines[3] == "merged reports: 0 by app, 0 by os, 12 by device"
+}
+
+test "no device is merged if there's cover among the pairs that exist" {
+  lines = published_lines([
+    group(50, "7.3", "android.14", "phone.arm64"),
+    group(3, "7.3", "android.14", "tablet.arm64"),
+    group(40, "7.3", "ios.18", "phone.arm64"),
+    group(20, "7.3", "ios.18", "tablet.arm64"),
+    group(25, "7.3", "windows.11", "desktop.x64"),
+  ])
+  expect device_rows(lines) == [
+    "desktop.x64 0 0 25 25",
+    "phone.arm64 * * 0 90",
+    "tablet.arm64 * * 0 23",
+    "hidden: 113 reports, in 4 of 9 cells",
+  ]
+  expect lines[3] == "merged reports: 0 by app, 0 by os, 0 by device"
+}
+
+test "a report from a device that doesn't exist counts as other" {
+  lines = published_lines([
+    group(30, "7.3", "android.14", "phone.arm64"),
+    group(12, "7.3", "android.14", "desktop.x64"),
+  ])
+  expect device_rows(lines)
+    == ["phone.arm64 30 30", "other 12 12", "hidden: 0 reports, in 0 of 2 cells"]
+  expect lines[2..4] == ["reports: 42", "merged reports: 0 by app, 0 by os, 12 by device"]
+}
+
 // ## The spec's rules, checked on the text alone
 
 type Pick = Int where 0 <= it <= 4
