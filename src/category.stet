@@ -39,6 +39,8 @@ pub fn sort_key(category: Str) -> Text {
 
 pub spec fn is_mix(category: [u8]) -> Bool { category.ends_with("other") }
 
+pub spec fn family_of(category: [u8]) -> [u8] { category.cut('.').0 }
+
 pub spec fn parent(category: [u8]) -> [u8] {
   claim is_mix(result)
 

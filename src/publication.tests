@@ -1,3 +1,4 @@
+import random
 import ./report { Report }
 
 const first_week = Week { year: 2027, number: 1 }
@@ -173,6 +174,10 @@ test "the published text obeys the rules" (
   min_crowd: SmallCrowd,
 ) {
   groups = samples.map(((app, os, device, size)) => sample_group(app, os, device, size))
+  check_rules(groups, min_crowd)
+}
+
+fn check_rules(groups: [Group], min_crowd: MinCrowd) {
   total = groups.sum(group => group.size)
   text = publish(first_week, groups, min_crowd).text
   tables = text.split_text("\n\n").list()[1..]
@@ -196,6 +201,16 @@ test "the published text obeys the rules" (
 fn label_for(value: Str, labels: [Text]) -> Text {
   family = "{value.cut('.').0}.other"
   if labels.has(value) { value } else if labels.has(family) { family } else { "other" }
+}
+
+// The pairs that README.md says don't exist.
+fn is_listed_pair(os: Str, device: Str) -> Bool {
+  "{os.cut('.').0} {device.cut('.').0}" is "android desktop" | "ios desktop" | "windows phone"
+    | "macos phone" | "macos tablet"
+}
+
+fn counted_device(report: Report) -> Text {
+  if is_listed_pair(report.os, report.device) { "other" } else { report.device }
 }
 
 fn count_where(groups: [Group], is_counted: fn(Report) -> Bool) -> Int {
@@ -248,6 +263,10 @@ test "every figure in the text is what the reports add up to" (
   min_crowd: SmallCrowd,
 ) {
   groups = samples.map(((app, os, device, size)) => sample_group(app, os, device, size))
+  check_figures(groups, min_crowd)
+}
+
+fn check_figures(groups: [Group], min_crowd: MinCrowd) {
   total = count_where(groups, _ => true)
   if total < min_crowd { return }
 
@@ -255,7 +274,7 @@ test "every figure in the text is what the reports add up to" (
   [summary, app_table, device_table] =
     text.split_text("\n\n").list()[..] else panic("there aren't two tables")
   (by_app, by_os) = check_table(app_table, "app/os", groups, report => report.app)
-  (by_device, by_os_again) = check_table(device_table, "device/os", groups, report => report.device)
+  (by_device, by_os_again) = check_table(device_table, "device/os", groups, counted_device)
   expect by_os_again == by_os
   expect summary == """
     week: 2027-W01
@@ -263,4 +282,69 @@ test "every figure in the text is what the reports add up to" (
     reports: {total}
     merged reports: {by_app} by app, {by_os} by os, {by_device} by device
     """
+}
+
+// ## A reader who knows which pairs don't exist
+
+// Makes a week with small groups and crowds, on every kind of system and device. A few of its
+// reports have a pair that doesn't exist.
+fn mixed_week(seed: Int) -> List<Group> {
+  var rng = random.new(seed), groups: List<Group> = [group(20, "7.3", "android.14", "phone.arm64")]
+  systems = ["android.14", "ios.other", "linux.6", "macos.15", "windows.11", "other"]
+  devices = ["phone.arm64", "phone.x64", "tablet.arm64", "desktop.x64", "desktop.other", "other"]
+  for _ in 0..rng.below(20) {
+    (os, device) = (systems[rng.below(6)], devices[rng.below(6)])
+    if is_listed_pair(os, device) and rng.below(8) > 0 { continue }
+    groups.push(group([1, 2, 6, 10, 12, 40][rng.below(6)], "7.3", os, device))
+  }
+
+  groups
+}
+
+test "a week with every kind of device obeys the rules, and adds up" (seed: Int) {
+  min_crowd = each(3, 10)
+  check_rules(mixed_week(seed), min_crowd)
+  check_figures(mixed_week(seed), min_crowd)
+}
+
+// Every choice among some rows, or some columns.
+fn subsets(size: Int) -> List<List<Int>> {
+  positions = List.filled_by(size, at => at)
+  List.filled_by(1 << size, bits => positions.filter(at => ((bits >> at) & 1) == 1))
+}
+
+test "knowing which pairs don't exist doesn't let subtraction find a small group" (seed: Int) {
+  table = publish(first_week, mixed_week(seed), 10).text.split_text("\n\n").list()[2]
+  words = table.lines().map(line => line.words().list())
+  (height, width) = (words.size - 3, words[0].size - 2)
+
+  // What the reader knows of each cell. The totals come last.
+  known = words[1..height + 2].map(line => List.filled_by(width + 1, column => {
+    if is_listed_pair(words[0][column + 1], line[0]) { some(0) } else { line[column + 1].to_int() }
+  }))
+
+  left_in_row = known.map(line => (line[width] else 0) - line[..width].sum(cell => cell else 0))
+  left_in_column = List.filled_by(
+    width,
+    column => (known[height][column] else 0) - known[..height].sum(line => line[column] else 0),
+  )
+  for rows in subsets(height) {
+    // A column can be subtracted if all of its unknown cells are in these rows.
+    inside = List
+      .filled_by(width, column => column)
+      .filter(
+        column => known.count(line => line[column] is none)
+          == rows.count(row => known[row][column] is none)
+      )
+    for chosen in subsets(inside.size) {
+      left = rows.sum(row => left_in_row[row]) - chosen.sum(at => left_in_column[inside[at]])
+      expect left == 0 or left >= 10
+    }
+  }
+
+  for line in words[1..height + 1] {
+    for column in 1..=width {
+      if is_listed_pair(words[0][column], line[0]) { expect line[column] == "0" }
+    }
+  }
 }

@@ -2,7 +2,7 @@
 // identifier or free text into the saved data or the tables.
 must not panic
 
-import ./category
+import ./category { family_of }
 
 const systems: [Str; 5] = ["android", "ios", "linux", "macos", "windows"]
 const device_forms: [Str; 3] = ["phone", "tablet", "desktop"]
@@ -54,4 +54,15 @@ pub fn parse(datagram: [u8]) -> Report? {
   }
 
   if is_app(report.app) and is_os(report.os) and is_device(report.device) { report } else { none }
+}
+
+// ## Terms for claims
+
+// Whether everyone knows that no such device runs such a system, whatever follows the dots.
+pub spec fn is_impossible(os: [u8], device: [u8]) -> Bool {
+  system = family_of(os)
+  form = family_of(device)
+  ((system == "android" or system == "ios") and form == "desktop")
+    or (system == "windows" and form == "phone")
+    or (system == "macos" and (form == "phone" or form == "tablet"))
 }

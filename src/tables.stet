@@ -5,7 +5,7 @@ part tables_proofs
 import ./axes { Axis }
 import ./crowd { MinCrowd, is_safe }
 import ./hiding { Counts, Protected, Spot }
-import ./report { Group }
+import ./report { Group, is_impossible }
 import ./sums
 
 // A hidden cell is none.
@@ -33,6 +33,12 @@ pub type Table {
   claim every column, total in @column_totals {
     is_safe_line(column_of(@cells, column), total, @min_crowd)
   }
+  // A reader learns nothing from knowing which pairs don't exist, since the table says so too.
+  claim every row, line in @cells {
+    every column, cell in line {
+      if is_known_empty((row, column), @rows, @columns) { cell == 0 }
+    }
+  }
   // The note agrees with the cells, and neither it nor the total is a small group.
   claim @hidden_reports == @total - @cells.sum(line => shown_reports(line))
   claim @hidden_cells == @cells.sum(line => line.count(cell => cell is none))
@@ -45,6 +51,14 @@ pub spec fn is_safe_line(line: [Cell], total: Int, min_crowd: Int) -> Bool {
     and is_safe(total, min_crowd)
     and is_safe(total - shown_reports(line), min_crowd)
     and line.count(cell => cell is none) != 1
+}
+
+spec fn is_known_empty(spot: Spot, rows: Axis, columns: Axis) -> Bool {
+  rows.attribute is :device
+    and columns.attribute is :os
+    and 0 <= spot.0 < rows.categories.size
+    and 0 <= spot.1 < columns.categories.size
+    and is_impossible(columns.categories[spot.1], rows.categories[spot.0])
 }
 
 spec fn shown_reports(line: [Cell]) -> Int { line.sum(cell => cell else 0) }
