@@ -2,7 +2,7 @@
 // identifier or free text into the saved data or the tables.
 must not panic
 
-import ./category { family_of }
+import ./category { family_of, other }
 
 const systems: [Str; 5] = ["android", "ios", "linux", "macos", "windows"]
 const device_forms: [Str; 3] = ["phone", "tablet", "desktop"]
@@ -27,17 +27,31 @@ fn is_device(text: Str) -> Bool {
   category.is_valid(text, form => device_forms.has(form), name => processors.has(name))
 }
 
+// Returns whether no such device runs such a system. It takes values or broader categories.
+pub fn is_ruled_out(os: Str, device: Str) -> Bool {
+  claim result == is_impossible(os, device)
+
+  form = device.cut('.').0
+  match os.cut('.').0 {
+    "android" | "ios" => form == "desktop"
+    "windows" => form == "phone"
+    "macos" => form == "phone" or form == "tablet"
+    else => false
+  }
+}
+
 pub data Report { app: Text, os: Text, device: Text }
 
 pub Report is Ordered
 
 pub type Attribute = app | os | device
 
+// Returns the value that the report is counted under. A report is saved as it was sent.
 pub fn Report.value(self, attribute: Attribute) -> Str {
   match attribute {
     :app => @app
     :os => @os
-    :device => @device
+    :device => if is_ruled_out(@os, @device) { other } else { @device }
   }
 }
 

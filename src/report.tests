@@ -40,3 +40,24 @@ test "a report has only what was in its datagram" (at: u8, byte: u8) {
       == "crowd1 app={report.app} os={report.os} device={report.device}"
   }
 }
+
+// Returns the devices that a system's reports are counted under, as a phone, a tablet and a
+// desktop.
+fn counted_devices(os: Str, detail: Str) -> Text {
+  device_forms
+    .map(form => {
+      report = Report { app: "7.3", os, device: "{form}.{detail}" }
+      "{report.value(:device).cut('.').0}"
+    })
+    .join(" ")
+}
+
+test "a device that can't run the system counts as other, whatever follows the dots" {
+  (version, detail) = (each("14", "other"), each("x64", "other"))
+  expect counted_devices("android.{version}", detail) == "phone tablet other"
+  expect counted_devices("ios.{version}", detail) == "phone tablet other"
+  expect counted_devices("linux.{version}", detail) == "phone tablet desktop"
+  expect counted_devices("macos.{version}", detail) == "other other desktop"
+  expect counted_devices("windows.{version}", detail) == "other tablet desktop"
+  expect counted_devices("other", detail) == "phone tablet desktop"
+}

@@ -22,6 +22,14 @@ test "a week closes once it's over, with only its own reports" {
   expect state.open.all().keys() == [(second_week, phone)]
 }
 
+test "a saved report from a device that doesn't exist counts as other" {
+  var state = with_reports()
+  state.open.put((first_week, Report { ..phone, device: "desktop.x64" }), 11)
+  _ = state.close_week(end_of_first_week(), 10)
+  expect state.closed.get(first_week) is some(tables)
+    and tables.text.contains("reports: 23\nmerged reports: 0 by app, 0 by os, 11 by device\n")
+}
+
 test "a closed week takes no more reports" {
   var state = with_reports()
   _ = state.close_week(end_of_first_week(), 10)
