@@ -3,7 +3,7 @@
 // Cells are always hidden four at a time, at the corners of a rectangle. Reports can be moved from
 // one of its diagonals to the other without changing any total, so no amount of adding and
 // subtracting rows and columns can work out a corner. More rectangles are hidden until it can't
-// show that any cell is small either.
+// show that any cell is small either. A cell that readers know to be empty is never a corner.
 part hiding_guesses, hiding_proofs
 
 import ./crowd { MinCrowd, is_safe, is_small }
@@ -12,7 +12,16 @@ import ./crowd { MinCrowd, is_safe, is_small }
 pub type Spot = (Int, Int)
 
 // A table's true counts. A cell with no reports needn't have an entry.
-pub data Counts { height: Size, width: Size, cells: Map<Spot, Size> }
+pub data Counts {
+  height: Size,
+  width: Size,
+  cells: Map<Spot, Size>,
+  // Readers know that these are empty, so hiding one would protect nothing.
+  ruled_out: Set<Spot> = Set(),
+}
+
+// A small cell needs more cover, and each rectangle that would do has a corner that's ruled out.
+pub type NoCover {}
 
 fn Counts.at(self, spot: Spot) -> Size { @cells.get(spot) else 0 }
 
@@ -35,10 +44,11 @@ pub type Protected { counts: Counts, hidden: Set<Spot> }
 pub fn protect(counts: Counts, min_crowd: MinCrowd) -> Protected {
   proved require counts.has_safe_totals(min_crowd)
   claim terminates
-  claim identical(result.counts, counts)
+  claim succeeds or not counts.ruled_out.is_empty()
+  claim fails or identical(result.counts, counts)
 
   // A published cell has its true count, which is zero or a crowd.
-  claim every row in 0..counts.height {
+  claim fails or every row in 0..counts.height {
     every column in 0..counts.width {
       if result.cell(row, column) is some(shown) {
         shown == counts.true_count((row, column)) and (shown == 0 or shown >= min_crowd)
@@ -46,38 +56,43 @@ pub fn protect(counts: Counts, min_crowd: MinCrowd) -> Protected {
     }
   }
 
-  // No row or column has exactly one hidden cell.
-  claim every row in 0..counts.height { result.hidden_cells(counts.row_spots(row)) != 1 }
+  // A cell that's ruled out is never hidden.
+  claim fails or every spot in counts.ruled_out { not result.hidden.has(spot) }
 
-  claim every column in 0..counts.width { result.hidden_cells(counts.column_spots(column)) != 1 }
+  // No row or column has exactly one hidden cell.
+  claim fails or every row in 0..counts.height { result.hidden_cells(counts.row_spots(row)) != 1 }
+
+  claim fails
+    or every column in 0..counts.width { result.hidden_cells(counts.column_spots(column)) != 1 }
 
   // A total less its published cells never leaves a small group.
-  claim every row in 0..counts.height {
-    is_safe(result.remainder(counts.row_spots(row)), min_crowd)
-  }
+  claim fails
+    or every row in 0..counts.height { is_safe(result.remainder(counts.row_spots(row)), min_crowd) }
 
-  claim every column in 0..counts.width {
+  claim fails or every column in 0..counts.width {
     is_safe(result.remainder(counts.column_spots(column)), min_crowd)
   }
 
   // For all that the published numbers say, any one small cell could be a crowd. So no way of
   // adding and subtracting them shows that a cell, or a group of cells, is small.
-  claim every spot: Spot {
+  claim fails or every spot: Spot {
     if counts.is_inside(spot) and not is_safe(counts.true_count(spot), min_crowd) {
       could_be_a_crowd(counts, result.hidden, spot, min_crowd)
     }
   }
 
   // Each hidden cell is a corner of a hidden rectangle, around which a report could be moved.
-  claim is_all_rectangles(counts, result.hidden)
+  claim fails or is_all_rectangles(counts, result.hidden)
 
   // Nothing is hidden unless some cell is small.
   spec has_small_cell = any spot: Spot { not is_safe(counts.true_count(spot), min_crowd) }
-  claim has_small_cell or result.hidden.is_empty()
+  claim has_small_cell or (succeeds and result.hidden.is_empty())
 
   // Nothing is added to the cover for the rows and columns, unless that leaves a cell in doubt.
-  claim if is_all_covered(counts, min_crowd, cover_lines(counts, min_crowd)) {
-    identical(result.hidden, cover_lines(counts, min_crowd))
+  claim if cover_lines(counts, min_crowd) returns line_cover {
+    if is_all_covered(counts, min_crowd, line_cover) {
+      succeeds and identical(result.hidden, line_cover)
+    }
   }
 
   var hidden = cover_lines(counts, min_crowd)
@@ -110,14 +125,16 @@ pub fn protect(counts: Counts, min_crowd: MinCrowd) -> Protected {
 // Hides the small cells, and enough others that no one row or column leaves a small group.
 fn cover_lines(counts: Counts, min_crowd: MinCrowd) -> Set<Spot> {
   proved require counts.has_safe_totals(min_crowd)
-  claim is_all_rectangles(counts, result) and hides_small_cells(counts, result, min_crowd)
-  claim exposes_no_line(counts, result, min_crowd)
+  claim succeeds or not counts.ruled_out.is_empty()
+  claim fails
+    or (is_all_rectangles(counts, result) and hides_small_cells(counts, result, min_crowd))
+  claim fails or exposes_no_line(counts, result, min_crowd)
   spec has_small_cell = any spot: Spot { not is_safe(counts.true_count(spot), min_crowd) }
-  claim has_small_cell or result.is_empty()
+  claim has_small_cell or (succeeds and result.is_empty())
 
   // It hides at most four cells for each small one, and four for each row or column whose small
   // cells may need more cover. A lone small cell with no empty one in line costs just the four.
-  claim result.size <= 4 * (counts.small_cells(min_crowd) + counts.thin_lines(min_crowd))
+  claim fails or result.size <= 4 * (counts.small_cells(min_crowd) + counts.thin_lines(min_crowd))
 
   var hidden = hide_small_cells(counts, min_crowd)
   proof exposed_lines_are_thin(counts, hidden, min_crowd)
@@ -127,10 +144,12 @@ fn cover_lines(counts: Counts, min_crowd: MinCrowd) -> Set<Spot> {
 
 fn hide_small_cells(counts: Counts, min_crowd: MinCrowd) -> Set<Spot> {
   proved require counts.has_safe_totals(min_crowd)
-  claim is_all_rectangles(counts, result) and hides_small_cells(counts, result, min_crowd)
-  claim result.size <= 4 * counts.small_cells(min_crowd)
+  claim succeeds or not counts.ruled_out.is_empty()
+  claim fails
+    or (is_all_rectangles(counts, result) and hides_small_cells(counts, result, min_crowd))
+  claim fails or result.size <= 4 * counts.small_cells(min_crowd)
   spec has_small_cell = any spot: Spot { not is_safe(counts.true_count(spot), min_crowd) }
-  claim has_small_cell or result.is_empty()
+  claim has_small_cell or (succeeds and result.is_empty())
 
   var hidden = Set<Spot>()
   for row in 0..counts.height {
@@ -151,6 +170,7 @@ fn hide_small_cells(counts: Counts, min_crowd: MinCrowd) -> Set<Spot> {
 
       if is_small(counts.at((row, column)), min_crowd) and not hidden.has((row, column)) {
         proof small_cell_has_a_rectangle(counts, (row, column), min_crowd)
+        if not can_hide(counts, (row, column)) { fail NoCover {} }
         hide(counts, min_crowd, edit hidden, (row, column))
       }
     }
@@ -163,9 +183,11 @@ fn hide_small_cells(counts: Counts, min_crowd: MinCrowd) -> Set<Spot> {
 fn cover_remainders(counts: Counts, min_crowd: MinCrowd, edit hidden: Set<Spot>) {
   proved require counts.has_safe_totals(min_crowd)
   proved require is_all_rectangles(counts, hidden) and hides_small_cells(counts, hidden, min_crowd)
-  claim is_all_rectangles(counts, hidden) and exposes_no_line(counts, hidden, min_crowd)
+  claim succeeds or not counts.ruled_out.is_empty()
+  claim is_all_rectangles(counts, hidden)
+  claim fails or exposes_no_line(counts, hidden, min_crowd)
   claim hidden.size <= (old hidden).size + 4 * exposed_lines(counts, old hidden, min_crowd)
-  claim if (old hidden).is_empty() { hidden.is_empty() }
+  claim if (old hidden).is_empty() { succeeds and hidden.is_empty() }
 
   spec most_hidden = hidden.size + 4 * exposed_lines(counts, hidden, min_crowd)
   while next_to_hide(counts, min_crowd, hidden) is some(spot) {
@@ -173,7 +195,6 @@ fn cover_remainders(counts: Counts, min_crowd: MinCrowd, edit hidden: Set<Spot>)
     decreases exposed_lines(counts, hidden, min_crowd)
 
     spec before = hidden
-    proof cover_has_a_rectangle(counts, hidden, spot, min_crowd)
     hide(counts, min_crowd, edit hidden, spot)
     proof hiding_a_crowd_covers_a_line(counts, before, hidden, spot, min_crowd)
   }
@@ -183,14 +204,16 @@ fn cover_remainders(counts: Counts, min_crowd: MinCrowd, edit hidden: Set<Spot>)
 // some row or column, this returns another cell to hide there.
 fn next_to_hide(counts: Counts, min_crowd: MinCrowd, hidden: Set<Spot>) -> Spot? {
   proved require counts.has_safe_totals(min_crowd)
-  claim if result is some(spot) { counts.is_inside(spot) and counts.at(spot) > 0 }
-  claim if result is some(spot) { is_next_cover(counts, hidden, spot, min_crowd) }
-  claim if result is none { exposes_no_line(counts, hidden, min_crowd) }
-  claim if hidden.is_empty() { result is none }
+  claim succeeds or not counts.ruled_out.is_empty()
+  claim if succeeds and result is some(spot) { counts.is_inside(spot) and counts.at(spot) > 0 }
+  claim if succeeds and result is some(spot) { is_next_cover(counts, hidden, spot, min_crowd) }
+  claim if succeeds and result is none { exposes_no_line(counts, hidden, min_crowd) }
+  claim if hidden.is_empty() { succeeds and result is none }
 
   for row in 0..counts.height {
     line = counts.row(row)
     if is_small(hidden_sum(counts, hidden, line), min_crowd) {
+      proof exposed_row_has_rectangles(counts, hidden, row, min_crowd)
       return smallest_shown(counts, hidden, line)
     }
   }
@@ -198,6 +221,7 @@ fn next_to_hide(counts: Counts, min_crowd: MinCrowd, hidden: Set<Spot>) -> Spot?
   for column in 0..counts.width {
     line = counts.column(column)
     if is_small(hidden_sum(counts, hidden, line), min_crowd) {
+      proof exposed_column_has_rectangles(counts, hidden, column, min_crowd)
       return smallest_shown(counts, hidden, line)
     }
   }
@@ -211,17 +235,28 @@ fn hidden_sum(counts: Counts, hidden: Set<Spot>, line: [Spot]) -> Int {
   line.sum(spot => if hidden.has(spot) { counts.at(spot) } else { 0 })
 }
 
+// Returns the smallest cell in a line that has reports and can still be hidden.
 fn smallest_shown(counts: Counts, hidden: Set<Spot>, line: [Spot]) -> Spot {
   proved require hidden_reports(counts, hidden, line) < counts.total(line)
-  claim line.has(result) and is_smallest_shown(counts, hidden, line, result)
+  claim fails or (line.has(result) and is_smallest_shown(counts, hidden, line, result))
+  claim succeeds or any spot in line {
+    not hidden.has(spot) and counts.true_count(spot) > 0 and not has_a_rectangle(counts, spot)
+  }
 
   shown = line.filter(spot => counts.at(spot) > 0 and not hidden.has(spot))
-  smallest = shown.min_by(spot => counts.at(spot))
+  shown.filter(spot => can_hide(counts, spot)).min_by(spot => counts.at(spot)) else fail NoCover {}
+}
 
-  // So the panic is never reached.
-  prove smallest is not none
+fn can_hide(counts: Counts, spot: Spot) -> Bool {
+  claim result == has_a_rectangle(counts, spot)
 
-  smallest else panic("the whole row or column is a crowd")
+  for row in 0..counts.height {
+    for column in 0..counts.width {
+      if is_ambiguous(counts, spot, (row, column)) { return true }
+    }
+  }
+
+  false
 }
 
 // Hides a cell that has reports, along with the three others that cost the least to protect it.
@@ -247,7 +282,7 @@ fn hide(counts: Counts, min_crowd: MinCrowd, edit hidden: Set<Spot>, spot: Spot)
   // So the panic is never reached.
   prove cheapest is not none
 
-  far_corner = cheapest else panic("another row and another column have reports")
+  far_corner = cheapest else panic("the cell has a rectangle")
   hide_corners(counts, edit hidden, spot, far_corner)
 }
 
@@ -272,7 +307,7 @@ fn hide_corners(counts: Counts, edit hidden: Set<Spot>, near: Spot, far: Spot) {
 
 // What it costs to hide some cells. The fields are compared in order.
 data Cost {
-  // A reader may guess that a cell is empty, as for Windows on a phone, so it's the worst cover.
+  // A reader may guess that a cell is empty, as for iOS on x86, so it's the worst cover.
   empty_cells: Int = 0,
   // These two count only what would otherwise be published.
   lost_cells: Int = 0,
@@ -343,6 +378,14 @@ fn is_ambiguous(counts: Counts, near: Spot, far: Spot) -> Bool {
     and near.1 != far.1
     and ((counts.at(near) > 0 and counts.at(far) > 0)
       or (counts.at((near.0, far.1)) > 0 and counts.at((far.0, near.1)) > 0))
+    and is_usable(counts, near, far)
+}
+
+fn is_usable(counts: Counts, near: Spot, far: Spot) -> Bool {
+  claim result == not has_a_ruled_out_corner(counts, near, far)
+
+  counts.ruled_out.is_empty()
+    or [near, (near.0, far.1), (far.0, near.1), far].all(corner => not counts.ruled_out.has(corner))
 }
 
 // ## What may be published

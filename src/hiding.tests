@@ -1,7 +1,13 @@
 import random
 
-fn protected(rows: [List<Int>]) -> Protected {
-  var counts = Counts { height: rows.size, width: rows[0].size, cells: Map() }
+fn protected(rows: [List<Int>], ruled_out: [Spot] = []) -> Protected {
+  var counts = Counts {
+    height: rows.size,
+    width: rows[0].size,
+    cells: Map(),
+    ruled_out: Set.of(ruled_out),
+  }
+
   for row, cells in rows {
     for column, count in cells { counts.cells[(row, column)] = count }
   }
@@ -17,8 +23,8 @@ fn published(table: Protected) -> List<List<Size?>> {
   )
 }
 
-fn picture(rows: [List<Int>]) -> Text {
-  published(protected(rows))
+fn picture(rows: [List<Int>], ruled_out: [Spot] = []) -> Text {
+  published(protected(rows, ruled_out))
     .map(row => row.map(cell => cell.map(count => "{count}") else "*").join(" "))
     .join(" / ")
 }
@@ -52,6 +58,22 @@ test "a cell that links two hidden blocks can't be found by subtracting whole ro
   // rows less the first two columns would give the 3.
   expect picture([[5, 5, 20, 20], [5, 5, 3, 20], [20, 20, 5, 5], [20, 20, 5, 5]])
     == "* * * 20 / * * * 20 / 20 20 * * / 20 20 * *"
+}
+
+test "a cell that's ruled out isn't cover, even if that would be cheapest" {
+  rows: List<List<Int>> = [[1, 20, 500], [20, 0, 0]]
+  expect picture(rows) == "* * 500 / * * 0"
+  expect picture(rows, ruled_out: [(1, 1)]) == "* 20 * / * 0 *"
+}
+
+test "a row's cover passes over a cell that has no rectangle" {
+  rows: List<List<Int>> = [[1, 1, 30, 20], [9, 9, 30, 0]]
+  expect picture(rows, ruled_out: [(1, 3)]) == "* * * 20 / * * * 0"
+}
+
+test "there's no cover if a small cell has no rectangle, or no room for a crowd" {
+  rows: List<List<Int>> = each([[1, 20], [20, 0]], [[1, 20], [20, 0], [0, 20]])
+  expect protected(rows, ruled_out: [(1, 1)]) fails NoCover {}
 }
 
 // ## A reader who subtracts some columns from some rows
@@ -179,6 +201,17 @@ fn exposes_a_small_group(table: Protected, height: Side, width: Side) -> Bool {
 test "no choice of rows and columns leaves a small group" (seed: Int) {
   (height, width) = each((3, 5), (4, 4), (5, 5))
   expect not exposes_a_small_group(protected(uneven_table(height, width, seed)), height, width)
+}
+
+test "ruling out empty cells changes nothing unless one was cover, and exposes nobody" (seed: Int) {
+  (height, width) = each((3, 5), (4, 4), (5, 5))
+  rows = uneven_table(height, width, seed)
+  before = protected(rows)
+  empty = before.counts.cells.keys().filter(spot => before.counts.at(spot) == 0)
+  expect protected(rows, empty.filter(spot => not before.hidden.has(spot))).hidden == before.hidden
+
+  after = protected(rows, empty) catch _ { return }
+  expect not after.hidden.has_any(Set.of(empty)) and not exposes_a_small_group(after, height, width)
 }
 
 // ## A reader who wants to see as much as possible

@@ -26,13 +26,16 @@ fn Guess.move(edit self, near: Spot, far: Spot, reports: Int) {
 fn cover_small_cells(counts: Counts, min_crowd: MinCrowd, edit hidden: Set<Spot>) {
   proved require counts.has_safe_totals(min_crowd) and is_all_rectangles(counts, hidden)
   claim is_all_rectangles(counts, hidden) and every earlier in old hidden { hidden.has(earlier) }
-  claim every spot: Spot {
+  claim succeeds or not counts.ruled_out.is_empty()
+  claim fails or every spot: Spot {
     if counts.is_inside(spot) and not is_safe(counts.true_count(spot), min_crowd) {
       could_be_a_crowd(counts, hidden, spot, min_crowd)
     }
   }
 
-  claim if is_all_covered(counts, min_crowd, old hidden) { identical(hidden, old hidden) }
+  claim if is_all_covered(counts, min_crowd, old hidden) {
+    succeeds and identical(hidden, old hidden)
+  }
 
   for row in 0..counts.height {
     for column in 0..counts.width {
@@ -62,8 +65,11 @@ fn cover_small_cell(counts: Counts, min_crowd: MinCrowd, edit hidden: Set<Spot>,
   proved require counts.has_safe_totals(min_crowd) and is_all_rectangles(counts, hidden)
   proved require counts.is_inside(spot) and not is_safe(counts.true_count(spot), min_crowd)
   claim is_all_rectangles(counts, hidden) and every earlier in old hidden { hidden.has(earlier) }
-  claim could_be_a_crowd(counts, hidden, spot, min_crowd)
-  claim if is_covered(counts, min_crowd, old hidden, spot) { identical(hidden, old hidden) }
+  claim succeeds or not counts.ruled_out.is_empty()
+  claim fails or could_be_a_crowd(counts, hidden, spot, min_crowd)
+  claim if is_covered(counts, min_crowd, old hidden, spot) {
+    succeeds and identical(hidden, old hidden)
+  }
 
   // Each rectangle brings the cell at least one report.
   claim hidden.size <= (old hidden).size + 4 * (min_crowd - counts.true_count(spot))
@@ -102,11 +108,14 @@ fn cheapest_cover(
   proved require counts.has_safe_totals(min_crowd) and keeps_totals(guess.changes, counts)
   proved require counts.is_inside(spot) and not is_safe(counts.true_count(spot), min_crowd)
   proved require counts.true_count(spot) + change_at(guess.changes, spot) < min_crowd
-  claim counts.is_inside(result) and can_bring_a_report(counts, guess.changes, spot, result)
+  claim succeeds or not counts.ruled_out.is_empty()
+  claim fails
+    or (counts.is_inside(result) and can_bring_a_report(counts, guess.changes, spot, result))
   claim every rival: Spot {
     if counts.is_inside(rival) and can_bring_a_report(counts, guess.changes, spot, rival) {
-      cost_of(counts, hidden, spot, result, min_crowd)
-        <= cost_of(counts, hidden, spot, rival, min_crowd)
+      succeeds
+        and cost_of(counts, hidden, spot, result, min_crowd)
+          <= cost_of(counts, hidden, spot, rival, min_crowd)
     }
   }
 
@@ -135,17 +144,18 @@ fn cheapest_cover(
     prove in_row.has((spot.0, rival.1)) and in_column.has((rival.0, spot.1))
   }
 
-  cheapest = far_corners.min_by(far => rectangle_cost(counts, min_crowd, hidden, spot, far))
+  usable = far_corners.filter(far => is_usable(counts, spot, far))
+  cheapest = usable.min_by(far => rectangle_cost(counts, min_crowd, hidden, spot, far))
 
-  // So the panic is never reached.
-  prove cheapest is not none by {
+  // The whole row and the whole column are crowds, so each has a giver.
+  prove if counts.ruled_out.is_empty() { cheapest is not none } by {
     crowded_line_has_a_giver(counts, guess.changes, counts.row_spots(spot.0), spot.1, min_crowd)
     crowded_line_has_a_giver(counts, guess.changes, counts.column_spots(spot.1), spot.0, min_crowd)
     prove in_row.size > 0 and in_column.size > 0
     prove far_corners.has((in_column[0].0, in_row[0].1))
   }
 
-  cheapest else panic("the whole row and the whole column are crowds")
+  cheapest else fail NoCover {}
 }
 
 // Returns the other cells in a line that still have reports.

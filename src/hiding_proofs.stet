@@ -40,11 +40,22 @@ spec fn hidden_reports(counts: Counts, hidden: Set<Spot>, line: [Spot]) -> Int {
   line.sum(spot => if hidden.has(spot) { counts.true_count(spot) } else { 0 })
 }
 
-// Whether two cells span a rectangle, with a report to take from each end of one diagonal.
+spec fn has_a_ruled_out_corner(counts: Counts, near: Spot, far: Spot) -> Bool {
+  counts.ruled_out.has(near)
+    or counts.ruled_out.has((near.0, far.1))
+    or counts.ruled_out.has((far.0, near.1))
+    or counts.ruled_out.has(far)
+}
+
+// Whether two cells span a rectangle, with a report to take from each end of one diagonal, and no
+// corner that's ruled out.
 spec fn can_move_a_report(counts: Counts, near: Spot, far: Spot) -> Bool {
   diagonal = min(counts.true_count(near), counts.true_count(far))
   other_diagonal = min(counts.true_count((near.0, far.1)), counts.true_count((far.0, near.1)))
-  near.0 != far.0 and near.1 != far.1 and max(diagonal, other_diagonal) >= 1
+  near.0 != far.0
+    and near.1 != far.1
+    and max(diagonal, other_diagonal) >= 1
+    and not has_a_ruled_out_corner(counts, near, far)
 }
 
 spec fn has_a_rectangle(counts: Counts, near: Spot) -> Bool {
@@ -154,6 +165,7 @@ spec fn can_bring_a_report(counts: Counts, changes: Map<Spot, Int>, near: Spot, 
     and near.1 != far.1
     and counts.true_count((near.0, far.1)) + change_at(changes, (near.0, far.1)) > 0
     and counts.true_count((far.0, near.1)) + change_at(changes, (far.0, near.1)) > 0
+    and not has_a_ruled_out_corner(counts, near, far)
 }
 
 // ## How much may be hidden
@@ -190,12 +202,18 @@ spec fn Counts.thin_lines(self, min_crowd: Int) -> Int {
 }
 
 spec fn is_smallest_shown(counts: Counts, hidden: Set<Spot>, line: [Spot], spot: Spot) -> Bool {
-  not hidden.has(spot) and counts.true_count(spot) > 0 and every cell in line {
-    hidden.has(cell) or not (0 < counts.true_count(cell) < counts.true_count(spot))
-  }
+  not hidden.has(spot)
+    and counts.true_count(spot) > 0
+    and has_a_rectangle(counts, spot)
+    and every cell in line {
+      hidden.has(cell)
+        or not (0 < counts.true_count(cell) < counts.true_count(spot))
+        or not has_a_rectangle(counts, cell)
+    }
 }
 
-// Whether this is the smallest cell that's shown in a row or a column that's exposed.
+// Whether this is the smallest cell that's shown and can be hidden, in a row or a column that's
+// exposed.
 spec fn is_next_cover(counts: Counts, hidden: Set<Spot>, spot: Spot, min_crowd: Int) -> Bool {
   row = counts.row_spots(spot.0)
   column = counts.column_spots(spot.1)
@@ -440,10 +458,17 @@ proof fn small_cell_has_company(counts: Counts, line: [Spot], at: Int, min_crowd
 proof fn small_cell_has_a_rectangle(counts: Counts, spot: Spot, min_crowd: Int) {
   require counts.has_safe_totals(min_crowd), counts.is_inside(spot)
   require not is_safe(counts.true_count(spot), min_crowd)
-  claim has_a_rectangle(counts, spot)
+  claim if counts.ruled_out.is_empty() { has_a_rectangle(counts, spot) }
 
   small_cell_has_company(counts, counts.row_spots(spot.0), spot.1, min_crowd)
   small_cell_has_company(counts, counts.column_spots(spot.1), spot.0, min_crowd)
+  if counts.row_spots(spot.0).first_where(cell => cell != spot and counts.true_count(cell) > 0)
+        is some(across)
+      and counts.column_spots(spot.1)
+          .first_where(cell => cell != spot and counts.true_count(cell) > 0)
+        is some(down) {
+    prove if counts.ruled_out.is_empty() { can_move_a_report(counts, spot, (down.0, across.1)) }
+  }
 }
 
 proof fn exposed_line_has_a_small_cell(
@@ -461,21 +486,47 @@ proof fn exposed_line_has_a_small_cell(
 
 // An exposed line has a small cell. That has company in the line that crosses it, which makes a
 // diagonal with the cover.
-proof fn cover_has_a_rectangle(counts: Counts, hidden: Set<Spot>, spot: Spot, min_crowd: Int) {
-  require counts.has_safe_totals(min_crowd), counts.is_inside(spot)
-  require is_next_cover(counts, hidden, spot, min_crowd)
-  claim has_a_rectangle(counts, spot)
+proof fn exposed_row_has_rectangles(counts: Counts, hidden: Set<Spot>, row: Int, min_crowd: Int) {
+  require counts.has_safe_totals(min_crowd), 0 <= row < counts.height
 
-  row = counts.row_spots(spot.0)
-  column = counts.column_spots(spot.1)
-  exposed_line_has_a_small_cell(counts, hidden, row, min_crowd)
-  exposed_line_has_a_small_cell(counts, hidden, column, min_crowd)
-  if row.first_where(cell => hidden.has(cell) and not is_safe(counts.true_count(cell), min_crowd))
+  spec line = counts.row_spots(row)
+
+  require is_exposed(counts, hidden, line, min_crowd)
+
+  claim if counts.ruled_out.is_empty() {
+    every spot in line {
+      hidden.has(spot) or counts.true_count(spot) == 0 or has_a_rectangle(counts, spot)
+    }
+  }
+
+  exposed_line_has_a_small_cell(counts, hidden, line, min_crowd)
+  if line.first_where(cell => hidden.has(cell) and not is_safe(counts.true_count(cell), min_crowd))
       is some(small) {
     small_cell_has_company(counts, counts.column_spots(small.1), small.0, min_crowd)
-  } else if column.first_where(
-    cell => hidden.has(cell) and not is_safe(counts.true_count(cell), min_crowd)
-  ) is some(small) {
+  }
+}
+
+proof fn exposed_column_has_rectangles(
+  counts: Counts,
+  hidden: Set<Spot>,
+  column: Int,
+  min_crowd: Int,
+) {
+  require counts.has_safe_totals(min_crowd), 0 <= column < counts.width
+
+  spec line = counts.column_spots(column)
+
+  require is_exposed(counts, hidden, line, min_crowd)
+
+  claim if counts.ruled_out.is_empty() {
+    every spot in line {
+      hidden.has(spot) or counts.true_count(spot) == 0 or has_a_rectangle(counts, spot)
+    }
+  }
+
+  exposed_line_has_a_small_cell(counts, hidden, line, min_crowd)
+  if line.first_where(cell => hidden.has(cell) and not is_safe(counts.true_count(cell), min_crowd))
+      is some(small) {
     small_cell_has_company(counts, counts.row_spots(small.0), small.1, min_crowd)
   }
 }

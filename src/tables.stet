@@ -100,7 +100,7 @@ pub fn Table.new(rows: Axis, columns: Axis, groups: [Group], min_crowd: MinCrowd
 
   counts = tabulate(rows, columns, groups)
   proof lines_add_up(counts, rows, columns, groups, min_crowd)
-  protected = hiding.protect(counts, min_crowd)
+  protected = hiding.protect(counts, min_crowd) catch _ { panic("no cell is ruled out yet") }
   cells = List.filled_by(
     counts.height,
     row => List.filled_by(counts.width, column => protected.cell(row, column)),
