@@ -38,18 +38,55 @@ pub spec fn Axis.divides(self, groups: [Group], min_crowd: Int) -> Bool {
     and every name in @categories { is_safe(@reports_in(name, groups), min_crowd) }
 }
 
+// Whether this is how those reports might be merged, with each listed category a crowd.
+pub spec fn Axis.is_merging_of(self, groups: [Group], min_crowd: Int) -> Bool {
+  @divides(groups, min_crowd)
+    and @merging.lists_only_crowds(tally(@attribute, groups), min_crowd)
+    and (every name in @categories { @merging.lists(name) or name == "other" })
+    and @merged_reports
+      == groups.sum(group => if is_mix(@label(group.report)) { group.size } else { 0 })
+    and is_safe(@merged_reports, min_crowd)
+}
+
+// How many more categories could join "other".
+pub spec fn Axis.merges_left(self) -> Int { @merging.size() }
+
 pub fn Axis.new(attribute: Attribute, groups: [Group], min_crowd: MinCrowd) -> Axis {
   proved require groups.sum(group => group.size) >= min_crowd
-  claim result.attribute == attribute and result.divides(groups, min_crowd)
-  claim result.merged_reports
-    == groups.sum(group => if is_mix(result.label(group.report)) { group.size } else { 0 })
-  claim is_safe(result.merged_reports, min_crowd)
+  claim result.attribute == attribute and result.is_merging_of(groups, min_crowd)
 
   // It merges what the merging step chose, so that step's claims are about this axis too.
   claim identical(result.merging, merging.choose(tally(attribute, groups), min_crowd))
 
   counts = tally(attribute, groups)
-  chosen = merging.choose(counts, min_crowd)
+  Axis.of(attribute, groups, counts, merging.choose(counts, min_crowd), min_crowd)
+}
+
+// Returns the axis once the smallest category that can join "other" has.
+pub fn Axis.coarser(self, groups: [Group], min_crowd: MinCrowd) -> Axis {
+  proved require groups.sum(group => group.size) >= min_crowd and @is_merging_of(groups, min_crowd)
+  claim result.attribute == @attribute and result.is_merging_of(groups, min_crowd)
+  claim result.merges_left() == max(@merges_left() - 1, 0)
+
+  counts = tally(@attribute, groups)
+  var chosen = @merging
+  chosen.merge_smallest(counts, min_crowd)
+  Axis.of(@attribute, groups, counts, chosen, min_crowd)
+}
+
+fn Axis.of(
+  attribute: Attribute,
+  groups: [Group],
+  counts: Tally,
+  take chosen: Merging,
+  min_crowd: MinCrowd,
+) -> Axis {
+  proved require identical(counts, tally(attribute, groups)) and is_tally(counts, attribute, groups)
+  proved require chosen.lists_only_crowds(counts, min_crowd)
+  proved require every name: Category { is_safe(chosen.reports_in(name, counts), min_crowd) }
+  claim result.attribute == attribute and result.is_merging_of(groups, min_crowd)
+  claim identical(result.merging, chosen)
+
   totals = chosen.totals(counts)
   categories = totals.keys().sorted_by(category.sort_key)
 
@@ -71,20 +108,24 @@ pub fn Axis.new(attribute: Attribute, groups: [Group], min_crowd: MinCrowd) -> A
   axis
 }
 
+spec fn is_tally(counts: Tally, attribute: Attribute, groups: [Group]) -> Bool {
+  (every group in groups { counts.has(group.report.value(attribute)) })
+    and counts.values().sum() == groups.sum(group => group.size)
+    and every chosen: Merging {
+      every name: Category {
+        chosen.reports_in(name, counts)
+          == groups.sum(group => if chosen.label(group.report.value(attribute)) == name {
+            group.size
+          } else {
+            0
+          })
+      }
+    }
+}
+
 // Returns how many reports have each value.
 fn tally(attribute: Attribute, groups: [Group]) -> Tally {
-  claim every group in groups { result.has(group.report.value(attribute)) }
-  claim result.values().sum() == groups.sum(group => group.size)
-  claim every chosen: Merging {
-    every name: Category {
-      chosen.reports_in(name, result)
-        == groups.sum(group => if chosen.label(group.report.value(attribute)) == name {
-          group.size
-        } else {
-          0
-        })
-    }
-  }
+  claim is_tally(result, attribute, groups)
 
   var counts = Tally()
   for group in groups {

@@ -398,6 +398,15 @@ pub fn Protected.cell(self, row: Int, column: Int) -> Size? {
   if @hidden.has((row, column)) { none } else { @counts.at((row, column)) }
 }
 
+pub fn Protected.cells(self) -> List<List<Size?>> {
+  claim result.size == @counts.height
+  claim every row, line in result {
+    line.size == @counts.width and every column, cell in line { cell == @cell(row, column) }
+  }
+
+  List.filled_by(@counts.height, row => List.filled_by(@counts.width, column => @cell(row, column)))
+}
+
 pub fn Protected.row_total(self, row: Int) -> Int {
   claim result == @counts.total(@counts.row_spots(row))
 

@@ -15,16 +15,9 @@ fn protected(rows: [List<Int>], ruled_out: [Spot] = []) -> Protected {
   protect(counts, 10)
 }
 
-// What a reader sees of each cell.
-fn published(table: Protected) -> List<List<Size?>> {
-  List.filled_by(
-    table.counts.height,
-    row => List.filled_by(table.counts.width, column => table.cell(row, column)),
-  )
-}
-
 fn picture(rows: [List<Int>], ruled_out: [Spot] = []) -> Text {
-  published(protected(rows, ruled_out))
+  protected(rows, ruled_out)
+    .cells()
     .map(row => row.map(cell => cell.map(count => "{count}") else "*").join(" "))
     .join(" / ")
 }
@@ -81,7 +74,7 @@ test "there's no cover if a small cell has no rectangle, or no room for a crowd"
 // If all the hidden cells of these columns are in these rows, returns how many reports are in the
 // rows' other hidden cells. It uses only what's published.
 fn found_by_subtracting(table: Protected, rows: [Int], columns: [Int]) -> Int? {
-  cells = published(table)
+  cells = table.cells()
   for row, line in cells {
     if not rows.has(row) and columns.any(column => line[column] is none) { return none }
   }
@@ -121,7 +114,7 @@ fn sample_table(height: Side, width: Side, samples: [Sample; 25]) -> List<List<I
 
 // The published rows, and then the columns.
 fn lines(table: Protected) -> List<List<Size?>> {
-  rows = published(table)
+  rows = table.cells()
   rows + List.filled_by(rows[0].size, column => rows.map(cells => cells[column]))
 }
 
@@ -227,7 +220,7 @@ test "a lone small cell costs three others, and no three would lose fewer report
 ) {
   var rows = List.filled_by(4, down => List.filled_by(4, across => 10 + samples[down * 4 + across]))
   rows[row][column] = small
-  shown = published(protected(rows)).flat_map(cells => cells)
+  shown = protected(rows).cells().flat_map(cells => cells)
   expect shown.count(cell => cell is none) == 4
 
   lost = rows.sum(cells => cells.sum()) - shown.sum(cell => cell else 0)

@@ -23,6 +23,8 @@ pub fn Merging.category_of(self, value: Str) -> Category {
 }
 
 pub fn choose(counts: Tally, min_crowd: MinCrowd) -> Merging {
+  claim result.lists_only_crowds(counts, min_crowd)
+
   // If the reports add up to a crowd, then so does every category that has any.
   claim if counts.values().sum() >= min_crowd {
     every name: Category { is_safe(result.reports_in(name, counts), min_crowd) }
@@ -101,8 +103,8 @@ fn largest_crowds(counts: Tally, min_crowd: MinCrowd) -> Set<Category> {
 // A small "other" can't just be left out, since the remaining totals would give it away. So the
 // smallest category that can join it does.
 fn Merging.fill_other(edit self, counts: Tally, min_crowd: MinCrowd) {
-  proved require not @listed.has(other)
-  proved require every name in @listed { @reports_in(name, counts) >= min_crowd }
+  proved require @lists_only_crowds(counts, min_crowd)
+  claim @lists_only_crowds(counts, min_crowd)
   claim if counts.values().sum() >= min_crowd {
     every name: Category { is_safe(@reports_in(name, counts), min_crowd) }
   }
@@ -111,9 +113,24 @@ fn Merging.fill_other(edit self, counts: Tally, min_crowd: MinCrowd) {
     every another in old @listed { one == another or @listed.has(one) or @listed.has(another) }
   }
 
-  totals = @totals(counts)
-  if not is_small(totals.get(other) else 0, min_crowd) { return }
+  if is_small(@totals(counts).get(other) else 0, min_crowd) { @merge_smallest(counts, min_crowd) }
+}
 
+// Moves the smallest category that can join "other" there, if there's any left.
+pub fn Merging.merge_smallest(edit self, counts: Tally, min_crowd: MinCrowd) {
+  proved require @lists_only_crowds(counts, min_crowd)
+  claim @lists_only_crowds(counts, min_crowd)
+  claim if counts.values().sum() >= min_crowd {
+    every name: Category { is_safe(@reports_in(name, counts), min_crowd) }
+  }
+
+  claim every one in old @listed {
+    every another in old @listed { one == another or @listed.has(one) or @listed.has(another) }
+  }
+
+  claim @size() == max((old self).size() - 1, 0)
+
+  totals = @totals(counts)
   candidates = @listed.keys().filter(name => not @listed.has(category.broader(name)))
 
   // So looking one up can't panic.

@@ -32,6 +32,19 @@ test "a tie doesn't depend on the order of the reports" {
   expect merged([("5.0", 1), ("7.2", 10), ("7.3", 10)]) == "7.3=10 other=11"
 }
 
+test "further categories join other in the same order, until none is left" {
+  counts: Tally =
+    Map.of_pairs([("7.3", 10), ("7.2", 15), ("7.1", 9), ("7.0", 9), ("6.1", 12), ("6.0", 12)])
+  var merging = choose(counts, 10)
+  for joins in ["6.0", "6.1", "7.other", "7.3", "7.2"] {
+    before = merging.listed
+    merging.merge_smallest(counts, 10)
+    expect before.difference(merging.listed).keys() == [joins]
+  }
+
+  expect merging.totals(counts).keys() == [other]
+}
+
 test "only the largest values and families are listed" {
   counts = Map.of(List.filled_by(200, major => major), major => ("{major}.0", Size(10 + major)))
   merging = choose(counts, 10)

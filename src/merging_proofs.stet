@@ -13,6 +13,12 @@ pub spec fn Merging.reports_in(self, name: [u8], counts: Tally) -> Int {
   counts.entry_list().sum(entry => if @label(entry.key) == name { entry.value } else { 0 })
 }
 
+pub spec fn Merging.size(self) -> Int { @listed.size }
+
+pub spec fn Merging.lists_only_crowds(self, counts: Tally, min_crowd: Int) -> Bool {
+  not @listed.has(other) and every name in @listed { @reports_in(name, counts) >= min_crowd }
+}
+
 spec fn is_unlisted_in(family: [u8], value: Str, listed_values: Set<Category>) -> Bool {
   not listed_values.has(value)
     and if is_mix(value) { value == family } else { parent(value) == family }
@@ -54,5 +60,6 @@ proof fn unlisting_fills_other(before: Merging, after: Merging, counts: Tally, u
 proof fn only_other_is_left(merging: Merging, counts: Tally) {
   require not merging.listed.has(other)
   require every name in merging.listed { merging.lists(parent(name)) }
+  claim merging.listed.is_empty()
   claim merging.reports_in(other, counts) == counts.values().sum()
 }

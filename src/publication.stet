@@ -30,10 +30,10 @@ pub fn publish(week: Week, groups: [Group], min_crowd: MinCrowd) -> Publication 
   claim if reports >= min_crowd {
     apps = Axis(:app, groups, min_crowd)
     systems = Axis(:os, groups, min_crowd)
-    devices = Axis(:device, groups, min_crowd)
-    merged = merged_line(apps, systems, devices, min_crowd)
+    devices = Table(Axis(:device, groups, min_crowd), systems, groups, min_crowd)
+    merged = merged_line(apps, systems, devices.rows, min_crowd)
     first = table_text(Table(apps, systems, groups, min_crowd))
-    second = table_text(Table(devices, systems, groups, min_crowd))
+    second = table_text(devices)
     result.text == "{top}reports: {reports}\n{merged}\n{first}\n{second}"
   }
 
@@ -45,11 +45,11 @@ pub fn publish(week: Week, groups: [Group], min_crowd: MinCrowd) -> Publication 
 
   app = Axis(:app, groups, min_crowd)
   os = Axis(:os, groups, min_crowd)
-  device = Axis(:device, groups, min_crowd)
-  summary = "reports: {figure(total, min_crowd)}\n{merged_line(app, os, device, min_crowd)}"
-  app_table = table_text(Table(app, os, groups, min_crowd))
-  device_table = table_text(Table(device, os, groups, min_crowd))
-  Publication { text: "{heading}{summary}\n{app_table}\n{device_table}" }
+  app_table = Table(app, os, groups, min_crowd)
+  device_table = Table(Axis(:device, groups, min_crowd), os, groups, min_crowd)
+  merged_counts = merged_line(app, os, device_table.rows, min_crowd)
+  summary = "reports: {figure(total, min_crowd)}\n{merged_counts}"
+  Publication { text: "{heading}{summary}\n{table_text(app_table)}\n{table_text(device_table)}" }
 }
 
 // Every count of reports is written by this function. The test is proved never to fail, and it

@@ -112,6 +112,22 @@ test "devices are merged until there's cover, and no further" {
   expect lines[3] == "merged reports: 0 by app, 0 by os, 12 by device"
 }
 
+test "devices that bring no cover join other too, if they're smaller than one that does" {
+  lines = published_lines([
+    group(500, "7.3", "android.14", "phone.arm64"),
+    group(15, "7.3", "android.14", "phone.arm32"),
+    group(60, "7.3", "android.14", "tablet.arm64"),
+    group(30, "7.3", "linux.6", "desktop.x64"),
+    group(1, "7.3", "linux.6", "phone.arm64"),
+  ])
+  expect device_rows(lines) == [
+    "phone.arm64 * * 501",
+    "tablet.arm64 60 0 60",
+    "other * * 45",
+    "hidden: 546 reports, in 4 of 6 cells",
+  ]
+}
+
 test "no device is merged if there's cover among the pairs that exist" {
   lines = published_lines([
     group(50, "7.3", "android.14", "phone.arm64"),

@@ -48,6 +48,10 @@ pub type Attribute = app | os | device
 
 // Returns the value that the report is counted under. A report is saved as it was sent.
 pub fn Report.value(self, attribute: Attribute) -> Str {
+  claim if attribute is :device {
+    if is_impossible(@os, @device) { result == "other" } else { result == @device }
+  }
+
   match attribute {
     :app => @app
     :os => @os

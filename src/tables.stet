@@ -4,7 +4,7 @@ part tables_proofs
 
 import ./axes { Axis }
 import ./crowd { MinCrowd, is_safe }
-import ./hiding { Counts, Protected, Spot }
+import ./hiding { Counts, NoCover, Protected, Spot }
 import ./report { Group, is_impossible }
 import ./sums
 
@@ -89,22 +89,49 @@ spec fn reports_at(spot: Spot, rows: Axis, columns: Axis, groups: [Group]) -> In
   })
 }
 
+// Merges the rows further for as long as there's no cover among the pairs that exist. At the
+// latest, there is once "other" is the only row.
 pub fn Table.new(rows: Axis, columns: Axis, groups: [Group], min_crowd: MinCrowd) -> Table {
   proved require groups.sum(group => group.size) >= min_crowd
-  proved require rows.divides(groups, min_crowd) and columns.divides(groups, min_crowd)
-  claim identical(result.rows, rows) and identical(result.columns, columns)
+  proved require rows.is_merging_of(groups, min_crowd) and columns.divides(groups, min_crowd)
+  claim terminates
+  claim result.rows.attribute == rows.attribute and result.rows.is_merging_of(groups, min_crowd)
+  claim identical(result.columns, columns)
   claim result.min_crowd == min_crowd and result.adds_up(groups)
 
   // The cells are those that the hiding step gave, so its claims are about this table too.
-  claim result.has_cells_of(hiding.protect(tabulate(rows, columns, groups), min_crowd))
+  claim if tabulate(result.rows, columns, groups) returns counts {
+    counts.has_safe_totals(min_crowd) and result.cells == hiding.protect(counts, min_crowd).cells()
+  }
+
+  // Only devices are merged for cover, and only while they have none.
+  claim rows.attribute is :device or identical(result.rows, rows)
+  claim if hiding.protect(tabulate(rows, columns, groups), min_crowd) returns _ {
+    identical(result.rows, rows)
+  }
+
+  decreases rows.merges_left()
+
+  Table.with_cover(rows, columns, groups, min_crowd) catch NoCover(_) {
+    // allow(deep-input): each call has one category fewer, and an axis lists at most 100.
+    Table(rows.coarser(groups, min_crowd), columns, groups, min_crowd)
+  }
+}
+
+// Makes the table with just these rows, or fails if it has no cover.
+fn Table.with_cover(rows: Axis, columns: Axis, groups: [Group], min_crowd: MinCrowd) -> Table {
+  proved require groups.sum(group => group.size) >= min_crowd
+  proved require rows.divides(groups, min_crowd) and columns.divides(groups, min_crowd)
+  claim succeeds == (hiding.protect(tabulate(rows, columns, groups), min_crowd) returns _)
+  claim succeeds or any spot: Spot { is_known_empty(spot, rows, columns) }
+  claim fails or (identical(result.rows, rows) and identical(result.columns, columns))
+  claim fails or (result.min_crowd == min_crowd and result.adds_up(groups))
+  claim fails or result.cells == hiding.protect(tabulate(rows, columns, groups), min_crowd).cells()
 
   counts = tabulate(rows, columns, groups)
   proof lines_add_up(counts, rows, columns, groups, min_crowd)
-  protected = hiding.protect(counts, min_crowd) catch _ { panic("no cell is ruled out yet") }
-  cells = List.filled_by(
-    counts.height,
-    row => List.filled_by(counts.width, column => protected.cell(row, column)),
-  )
+  protected = hiding.protect(counts, min_crowd)
+  cells = protected.cells()
   row_totals = List.filled_by(counts.height, row => protected.row_total(row))
   column_totals = List.filled_by(counts.width, column => protected.column_total(column))
   total = row_totals.sum()
@@ -126,6 +153,7 @@ pub fn Table.new(rows: Axis, columns: Axis, groups: [Group], min_crowd: MinCrowd
     line_matches(protected, counts.column_spots(column), column_of(cells, column))
   }
 
+  proof known_empty_cells_have_no_reports(rows, columns, groups)
   proof totals_add_up(row_totals, rows, groups, min_crowd)
   proof remainders_add_up(cells, row_totals, min_crowd)
   Table {
@@ -160,5 +188,25 @@ fn tabulate(rows: Axis, columns: Axis, groups: [Group]) -> Counts {
     cells.get_or_insert(spot, 0) += group.size
   }
 
-  Counts { height: rows.categories.size, width: columns.categories.size, cells }
+  ruled_out = ruled_out_cells(rows, columns)
+  Counts { height: rows.categories.size, width: columns.categories.size, cells, ruled_out }
+}
+
+fn ruled_out_cells(rows: Axis, columns: Axis) -> Set<Spot> {
+  claim every spot: Spot { result.has(spot) == is_known_empty(spot, rows, columns) }
+
+  var spots = Set<Spot>()
+  if rows.attribute is not :device or columns.attribute is not :os { return spots }
+
+  for row, device in rows.categories {
+    for column, os in columns.categories {
+      invariant every spot: Spot {
+        spots.has(spot) == (spot < (row, column) and is_known_empty(spot, rows, columns))
+      }
+
+      if report.is_ruled_out(os, device) { spots.add((row, column)) }
+    }
+  }
+
+  spots
 }

@@ -1,17 +1,12 @@
 // The lemmas that carry the claims about axes and about hiding over to a table's figures.
 part of tables
 
-spec fn Table.has_cells_of(self, protected: Protected) -> Bool {
-  every row, line in @cells {
-    every column, cell in line { cell == protected.cell(row, column) }
-  }
-}
-
 spec fn is_tabulation(counts: Counts, rows: Axis, columns: Axis, groups: [Group]) -> Bool {
   counts.height == rows.categories.size
     and counts.width == columns.categories.size
     and every spot: Spot {
       counts.true_count(spot) == reports_at(spot, rows, columns, groups)
+        and counts.ruled_out.has(spot) == is_known_empty(spot, rows, columns)
     }
 }
 
@@ -57,6 +52,13 @@ proof fn lines_add_up(counts: Counts, rows: Axis, columns: Axis, groups: [Group]
       group => if columns.label(group.report) == name { group.size } else { 0 },
       spot => counts.true_count(spot),
     )
+  }
+}
+
+// A report keeps its family in every category but "other", which goes with anything.
+proof fn known_empty_cells_have_no_reports(rows: Axis, columns: Axis, groups: [Group]) {
+  claim every spot: Spot {
+    if is_known_empty(spot, rows, columns) { reports_at(spot, rows, columns, groups) == 0 }
   }
 }
 
