@@ -53,6 +53,40 @@ test "a full week still counts the reports that it knows, and leaves room for th
   expect state.count(first_week, phone, 1) and state.count(second_week, unseen, 1)
 }
 
+// Saves one report each from this many versions, has any from iPhones refused, and closes the week.
+fn closed_lines(versions: Int, iphones: Size, min_crowd: MinCrowd = 10) -> List<Text> {
+  var state = State {}
+  for number in 0..versions {
+    app = "{100 + number / 1000}.{number % 1000}"
+    expect state.count(first_week, Report { ..phone, app, os: "android.14" }, 1)
+  }
+
+  if iphones > 0 { expect not state.count(first_week, phone, iphones) }
+  _ = state.close_week(end_of_first_week(), min_crowd)
+  tables = state.closed.get(first_week) else panic("the week didn't close")
+  tables.text.lines().map(line => "{line}")
+}
+
+test "a full week says that it may be incomplete, whether or not it dropped any" {
+  set_time_limit(120s)
+  lines = closed_lines(100_000, iphones: each(500, 0))
+  expect lines[2] == "reports: 100000" and lines[3].starts_with("merged reports: ")
+  expect lines[4..6]
+    == ["incomplete: this week was full, so some reports may not have been counted", ""]
+}
+
+test "a week with room for one more report doesn't" {
+  set_time_limit(120s)
+  lines = closed_lines(99_999, iphones: 0)
+  expect lines[2] == "reports: 99999" and not lines.any(line => line.contains("incomplete"))
+}
+
+test "a full week that's withheld says nothing more" {
+  set_time_limit(120s)
+  expect closed_lines(100_000, iphones: 500, min_crowd: 100_001)[2..]
+    == ["withheld: everything, as there were too few reports"]
+}
+
 // ## These break each rule on purpose, which the methods never do.
 
 // Returns whether the rules allow this edit just after the first week has closed.
