@@ -25,7 +25,9 @@ fn Batch.add(edit self, datagram: [u8], now: Moment) {
     (@counts.get(key) else 0) == was + Int(is_its_own and @overflowed == old @overflowed)
   }
 
-  claim @overflowed == old @overflowed or (old @counts).size >= state.max_groups
+  // It's only dropped if the batch has enough to fill that very week, which will then say so.
+  claim @overflowed == old @overflowed
+    or (old @counts).keys().count(key => key.0 == Week.at(now)) >= state.max_groups
 
   parsed = report.parse(datagram) else {
     @malformed += 1

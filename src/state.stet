@@ -79,6 +79,11 @@ pub fn State.count_all(edit self, counts: Map<(Week, Report), Size>) -> Int {
     @size_of(key) == (old self).size_of(key) + times or @is_closed_or_full(key.0)
   }
 
+  // A week that's full stays so, and so is still full when it closes.
+  claim every week: Week {
+    if (old self).is_full(week) { @is_full(week) }
+  }
+
   var refused = 0
   for (week, report), times in counts {
     invariant @only_counted_since(old self)
@@ -91,8 +96,10 @@ pub fn State.count_all(edit self, counts: Map<(Week, Report), Size>) -> Int {
 
 spec fn State.size_of(self, key: (Week, Report)) -> Int { @open.row(key) else 0 }
 
+spec fn State.is_full(self, week: Week) -> Bool { @open.count_in(:under(week)) >= max_groups }
+
 spec fn State.is_closed_or_full(self, week: Week) -> Bool {
-  @closed.row(week) is not none or @open.count_in(:under(week)) >= max_groups
+  @closed.row(week) is not none or @is_full(week)
 }
 
 // Nothing has changed but the counts of weeks that aren't closed.
@@ -121,6 +128,12 @@ pub fn State.close_week(edit self, now: Moment, min_crowd: MinCrowd) -> Week? {
   claim if result is some(week) {
     tables = publication.publish(week, (old self).groups(week), min_crowd)
     @closed.row(week)?.text == tables.text
+  }
+
+  // A week that may have refused reports says so, unless it says nothing of them at all.
+  claim if result is some(week) and (old self).is_full(week) {
+    @closed.row(week) is some(tables)
+      and (tables.text.contains("\nincomplete: ") or tables.text.contains("\nwithheld: "))
   }
 
   // The other weeks keep theirs.

@@ -157,6 +157,7 @@ fn main() {
   tables = ask(port, request)
   Console.print("closed after {Clock.monotonic() - started}, with {tables.size} bytes of tables")
   check(tables.contains("\nreports: {counts.values().sum()}\n"), "the total is wrong")
+  check(tables.contains(" by device\nincomplete: "), "the week doesn't say that it was full")
   check(tables.contains(" of 5656 cells\n"), "the table isn't the largest that there can be")
 
   // A session holds the saved text, the reply that's made from it, and up to 64 KB of earlier ones.
