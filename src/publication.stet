@@ -9,6 +9,9 @@ import ./week { Week }
 
 const hidden_mark = "*"
 
+const incomplete_line =
+  "incomplete: this week was full, so some reports may not have been counted\n"
+
 // All that readers may see of a week. It's saved as the text that they get, so that neither a new
 // setting nor a new release can change it.
 pub type Publication { pub readonly text: Text }
@@ -17,7 +20,12 @@ pub Publication is store.Row
 
 // The two tables have the same columns, and nothing else in common, so neither says anything about
 // the other's hidden cells. A third table, of app by device, would.
-pub fn publish(week: Week, groups: [Group], min_crowd: MinCrowd) -> Publication {
+pub fn publish(
+  week: Week,
+  groups: [Group],
+  min_crowd: MinCrowd,
+  is_full: Bool = false,
+) -> Publication {
   spec reports = groups.sum(group => group.size)
   spec top = "week: {week.name()}\nminimum crowd: {min_crowd}\n"
 
@@ -26,7 +34,8 @@ pub fn publish(week: Week, groups: [Group], min_crowd: MinCrowd) -> Publication 
     result.text == top + "withheld: everything, as there were too few reports\n"
   }
 
-  // Otherwise it has their total, how many were merged, the two tables, and nothing else.
+  // Otherwise it has their total, how many were merged, a warning if the week was full, the two
+  // tables, and nothing else.
   claim if reports >= min_crowd {
     apps = Axis(:app, groups, min_crowd)
     systems = Axis(:os, groups, min_crowd)
@@ -34,7 +43,13 @@ pub fn publish(week: Week, groups: [Group], min_crowd: MinCrowd) -> Publication 
     merged = merged_line(apps, systems, devices.rows, min_crowd)
     first = table_text(Table(apps, systems, groups, min_crowd))
     second = table_text(devices)
-    result.text == "{top}reports: {reports}\n{merged}\n{first}\n{second}"
+    note = if is_full {
+      "incomplete: this week was full, so some reports may not have been counted\n"
+    } else {
+      ""
+    }
+
+    result.text == "{top}reports: {reports}\n{merged}{note}\n{first}\n{second}"
   }
 
   heading = "week: {week.name()}\nminimum crowd: {min_crowd}\n"
@@ -48,7 +63,8 @@ pub fn publish(week: Week, groups: [Group], min_crowd: MinCrowd) -> Publication 
   app_table = Table(app, os, groups, min_crowd)
   device_table = Table(Axis(:device, groups, min_crowd), os, groups, min_crowd)
   merged_counts = merged_line(app, os, device_table.rows, min_crowd)
-  summary = "reports: {figure(total, min_crowd)}\n{merged_counts}"
+  warning = if is_full { incomplete_line } else { "" }
+  summary = "reports: {figure(total, min_crowd)}\n{merged_counts}{warning}"
   Publication { text: "{heading}{summary}\n{table_text(app_table)}\n{table_text(device_table)}" }
 }
 

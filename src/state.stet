@@ -124,23 +124,19 @@ pub fn State.week_to_close(self, now: Moment) -> Week? {
 pub fn State.close_week(edit self, now: Moment, min_crowd: MinCrowd) -> Week? {
   claim result == (old self).week_to_close(now)
 
-  // The week's tables are made from its own reports, with each counted once.
+  // The week's tables are made from its own reports, with each counted once. If it may have refused
+  // some for being full, they say so.
   claim if result is some(week) {
-    tables = publication.publish(week, (old self).groups(week), min_crowd)
+    tables = publication.publish(week, (old self).groups(week), min_crowd, (old self).is_full(week))
     @closed.row(week)?.text == tables.text
-  }
-
-  // A week that may have refused reports says so, unless it says nothing of them at all.
-  claim if result is some(week) and (old self).is_full(week) {
-    @closed.row(week) is some(tables)
-      and (tables.text.contains("\nincomplete: ") or tables.text.contains("\nwithheld: "))
   }
 
   // The other weeks keep theirs.
   claim every key: (Week, Report) { result == key.0 or @size_of(key) == (old self).size_of(key) }
 
   week = try @week_to_close(now)
-  @closed.insert(week, publication.publish(week, @groups(week), min_crowd))
+  is_full = @open.count_under(week) >= max_groups
+  @closed.insert(week, publication.publish(week, @groups(week), min_crowd, is_full))
   _ = @open.remove_range(:under(week))
   week
 }
