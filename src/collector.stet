@@ -15,7 +15,16 @@ const save_timeout = 10s
 const max_datagram_size = 512
 
 // What has arrived since the last save.
-type Batch { counts: Map<(Week, Report), Size> = Map(), malformed: Size = 0, overflowed: Size = 0 }
+type Batch {
+  counts: Map<(Week, Report), Size> = Map(),
+  // How many different reports each week has. A batch may span the end of one.
+  groups: Map<Week, Size> = Map(),
+  malformed: Size = 0,
+  overflowed: Size = 0,
+}
+  claim every week: Week {
+    (@groups.get(week) else 0) == @counts.keys().count(key => key.0 == week)
+  }
 
 fn Batch.add(edit self, datagram: [u8], now: Moment) {
   // A datagram adds at most one report, which is the one that it holds, in the week that it came.
@@ -34,9 +43,12 @@ fn Batch.add(edit self, datagram: [u8], now: Moment) {
     return
   }
 
-  key = (Week.at(now), parsed)
-  if @counts.size < state.max_groups or @counts.has(key) {
-    @counts.get_or_insert(key, 0) += 1
+  week = Week.at(now)
+  if edit @counts.get((week, parsed)) is some(count) {
+    count += 1
+  } else if (@groups.get(week) else 0) < state.max_groups {
+    @counts[(week, parsed)] = 1
+    @groups.get_or_insert(week, 0) += 1
   } else {
     @overflowed += 1
   }
