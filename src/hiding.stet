@@ -95,6 +95,19 @@ pub fn protect(counts: Counts, min_crowd: MinCrowd) -> Protected {
     }
   }
 
+  // The finished table has at most four hidden cells for each small one, four for each thin row or
+  // column, and four for each report that a small cell lacks.
+  claim fails
+    or result.hidden.size
+      <= 4 * (
+        counts.small_cells(min_crowd) + counts.thin_lines(min_crowd)
+          + counts.lacking_reports(min_crowd)
+      )
+
+  // That can be all of a small table. So each extra rectangle also has to be for a small cell that
+  // was still in doubt, and none can follow once they all have room.
+  claim fails or is_needed_cover(counts, cover_lines(counts, min_crowd), result.hidden, min_crowd)
+
   var hidden = cover_lines(counts, min_crowd)
   spec for_lines = hidden
   cover_small_cells(counts, min_crowd, edit hidden)
@@ -298,6 +311,7 @@ fn hide_corners(counts: Counts, edit hidden: Set<Spot>, near: Spot, far: Spot) {
   }
 
   claim hidden.size <= (old hidden).size + 4
+  claim hidden.size > (old hidden).size or identical(hidden, old hidden)
 
   hidden.add(near)
   hidden.add((near.0, far.1))

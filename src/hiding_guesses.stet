@@ -37,8 +37,18 @@ fn cover_small_cells(counts: Counts, min_crowd: MinCrowd, edit hidden: Set<Spot>
     succeeds and identical(hidden, old hidden)
   }
 
+  claim fails or hidden.size <= (old hidden).size + 4 * counts.lacking_reports(min_crowd)
+  claim is_needed_cover(counts, old hidden, hidden, min_crowd)
+
   for row in 0..counts.height {
+    invariant hidden.size <= (old hidden).size + 4 * counts.lacking_above(row, min_crowd)
+
     for column in 0..counts.width {
+      invariant hidden.size
+        <= (old hidden).size + 4 * (
+          counts.lacking_above(row, min_crowd) + counts.lacking_before(row, column, min_crowd)
+        )
+      invariant is_needed_cover(counts, old hidden, hidden, min_crowd)
       invariant is_all_rectangles(counts, hidden)
         and every earlier in old hidden { hidden.has(earlier) }
       invariant if is_all_covered(counts, min_crowd, old hidden) { identical(hidden, old hidden) }
@@ -74,12 +84,24 @@ fn cover_small_cell(counts: Counts, min_crowd: MinCrowd, edit hidden: Set<Spot>,
   // Each rectangle brings the cell at least one report.
   claim hidden.size <= (old hidden).size + 4 * (min_crowd - counts.true_count(spot))
 
+  claim every start: Set<Spot> {
+    if is_needed_cover(counts, start, old hidden, min_crowd) {
+      is_needed_cover(counts, start, hidden, min_crowd)
+    }
+  }
+
   (row, column) = spot
   var guess = Guess {}
   while guess.at(counts, spot) < min_crowd and not is_covered(counts, min_crowd, hidden, spot) {
     invariant keeps_totals(guess.changes, counts) and is_out_of_sight(guess.changes, counts, hidden)
     invariant every cell: Spot {
       if (cell.0 == row) != (cell.1 == column) { change_at(guess.changes, cell) <= 0 }
+    }
+
+    invariant every start: Set<Spot> {
+      if is_needed_cover(counts, start, old hidden, min_crowd) {
+        is_needed_cover(counts, start, hidden, min_crowd)
+      }
     }
 
     invariant hidden.size
@@ -91,7 +113,9 @@ fn cover_small_cell(counts: Counts, min_crowd: MinCrowd, edit hidden: Set<Spot>,
     spec before = guess.changes
     reports = min(guess.at(counts, (row, far.1)), guess.at(counts, (far.0, column)))
     prove change_at(before, (row, far.1)) <= 0 and change_at(before, (far.0, column)) <= 0
+    spec in_doubt = hidden
     hide_corners(counts, edit hidden, spot, far)
+    proof needed_rectangle_is_needed_cover(counts, in_doubt, hidden, spot, far, min_crowd)
     guess.move(spot, far, reports)
     proof moving_keeps_totals(counts, before, guess.changes, spot, far, reports)
   }

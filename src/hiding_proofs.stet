@@ -190,6 +190,60 @@ spec fn Counts.small_cells_above(self, end: Int, min_crowd: Int) -> Int {
 
 spec fn Counts.small_cells(self, min_crowd: Int) -> Int { @small_cells_above(@height, min_crowd) }
 
+// How many more reports it would take to make a crowd of each small cell.
+spec fn Counts.lacking_reports(self, min_crowd: Int) -> Int { @lacking_above(@height, min_crowd) }
+
+spec fn Counts.lacking_above(self, end: Int, min_crowd: Int) -> Int {
+  range_list(0, end).sum(row => @lacking_before(row, @width, min_crowd))
+}
+
+spec fn Counts.lacking_before(self, row: Int, end: Int, min_crowd: Int) -> Int {
+  range_list(0, end).sum(column => {
+    count = @true_count((row, column))
+    if is_safe(count, min_crowd) { 0 } else { min_crowd - count }
+  })
+}
+
+// Whether `hidden` comes from `start` by adding nothing but needed rectangles, one after another.
+spec fn is_needed_cover(
+  counts: Counts,
+  start: Set<Spot>,
+  hidden: Set<Spot>,
+  min_crowd: MinCrowd,
+) -> Bool {
+  decreases hidden.size
+
+  identical(hidden, start) or any before: Set<Spot> {
+    before.size < hidden.size
+      and is_needed_cover(counts, start, before, min_crowd)
+      and any near: Spot {
+        any far: Spot {
+          adds_a_needed_rectangle(counts, before, hidden, near, far, min_crowd)
+        }
+      }
+  }
+}
+
+// Whether just one rectangle is added, at a small cell in which the search found no room for a
+// crowd.
+spec fn adds_a_needed_rectangle(
+  counts: Counts,
+  before: Set<Spot>,
+  after: Set<Spot>,
+  near: Spot,
+  far: Spot,
+  min_crowd: MinCrowd,
+) -> Bool {
+  counts.is_inside(near)
+    and not is_safe(counts.true_count(near), min_crowd)
+    and not is_covered(counts, min_crowd, before, near)
+    and every cell: Spot {
+      after.has(cell)
+        == (before.has(cell)
+          or ((cell.0 == near.0 or cell.0 == far.0) and (cell.1 == near.1 or cell.1 == far.1)))
+    }
+}
+
 // Whether a line has several cells below a crowd, and they add up to a small group.
 spec fn Counts.is_thin(self, line: [Spot], min_crowd: Int) -> Bool {
   reports = line.sum(spot => if @true_count(spot) < min_crowd { @true_count(spot) } else { 0 })
@@ -547,6 +601,23 @@ proof fn crowded_line_has_a_giver(
   }
 
   prove line.sum(spot => counts.true_count(spot) + change_at(changes, spot)) == counts.total(line)
+}
+
+proof fn needed_rectangle_is_needed_cover(
+  counts: Counts,
+  before: Set<Spot>,
+  after: Set<Spot>,
+  near: Spot,
+  far: Spot,
+  min_crowd: MinCrowd,
+) {
+  require adds_a_needed_rectangle(counts, before, after, near, far, min_crowd)
+  require after.size > before.size or identical(after, before)
+  claim every start: Set<Spot> {
+    if is_needed_cover(counts, start, before, min_crowd) {
+      is_needed_cover(counts, start, after, min_crowd)
+    }
+  }
 }
 
 proof fn hiding_more_leaves_room(

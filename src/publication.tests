@@ -52,12 +52,28 @@ test "a week with exactly a crowd is published" {
     .contains("reports: 10\n")
 }
 
-// ## Devices that don't exist
-
 // A week's lines with a minimum crowd of 10, and one space between words.
 fn published_lines(groups: [Group]) -> List<Text> {
   publish(first_week, groups, 10).text.lines().map(line => line.words().list().join(" "))
 }
+
+test "extra cover stops as soon as each small cell has room for a crowd" {
+  sizes = [[5, 5, 2, 20], [5, 5, 3, 20], [20, 20, 5, 5], [20, 20, 5, 5]]
+  groups = List.filled_by(
+    16,
+    at => group(sizes[at / 4][at % 4], "7.{at / 4}", "android.{11 + at % 4}", "phone.arm64"),
+  )
+  expect published_lines(groups)[6..12] == [
+    "7.0 * * * 20 32",
+    "7.1 * * * 20 33",
+    "7.2 * 20 * * 50",
+    "7.3 20 20 * * 50",
+    "total 50 50 15 50 165",
+    "hidden: 65 reports, in 11 of 16 cells",
+  ]
+}
+
+// ## Devices that don't exist
 
 // The device table's rows and its note.
 fn device_rows(lines: [Text]) -> List<Text> {
