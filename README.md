@@ -23,6 +23,14 @@ A report is one datagram like the one above, with its fields in that order. It g
 
 Numbers have no leading zeros. To give less detail, send `other` after the dot, as in `os=linux.other`, or as the whole value.
 
+These pairs don't exist, whatever follows the dot. A report with one still counts, as if its device were `other`. A value that is just `other` goes with anything.
+
+| System | Doesn't run on a |
+|-|-|
+| `android`, `ios` | `desktop` |
+| `windows` | `phone` |
+| `macos` | `phone` or `tablet` |
+
 ## Reading
 Anyone who can connect may read. A request is a line, and its reply is `OK n` followed by n lines, or `ERR word`.
 
@@ -54,23 +62,33 @@ The server closes the connection after `ERR bad-request`, and after `ERR busy` i
 
 `6.other` is every 6.x that isn't listed, and `other` is everything that isn't listed. So a version with no row may still have users. A `*` is a hidden cell, which may be small, large or empty. A week with less than a crowd says only that everything was withheld.
 
+The cell for a pair that doesn't exist always shows `0`, so it's never cover for a small one. Where no cover is found without those cells, the smallest device category that can join `other` does, until there is some. `merged reports` counts those too.
+
+A week holds 100,000 different reports, and then drops new kinds. One that's full when it closes has this line after `merged reports`, unless it's withheld:
+
+    incomplete: this week was full, so some reports may not have been counted
+
+A closed week never changes, so it keeps the protection that it was closed with. One that an earlier version closed may use a pair that doesn't exist as cover, or be full without saying so.
+
 ## How sure it is
 ### Proved
 **Of every week that this version closes:**
 - Its text is made from its own saved reports, each counted once. It has the heading, the summary and the two tables, and nothing else. With less than a crowd, it says only that everything was withheld.
-- Each cell that's shown, each total, and the `reports` and `merged reports` lines are those reports added up. The `hidden` line agrees with the table above it.
+- Otherwise it has the `incomplete` line if it was full, and only then.
+- Each cell that's shown, each total, and the `reports` and `merged reports` lines are those reports added up, with the device of a pair that doesn't exist counted as `other`. The `hidden` line agrees with the table above it.
 - Every count of reports is zero or a crowd, including the totals and the notes.
 - No row or column has exactly one hidden cell, and its total less the cells that are shown is zero or a crowd.
 - Each hidden cell is a corner of a hidden rectangle with reports at both ends of a diagonal, so other counts would give the same totals.
 - For each small cell, some table with a crowd there has the same totals and shows the same cells. So no adding and subtracting of a table's rows and columns shows that a cell, or a group of cells, is small.
-- Merging always makes crowds, and hiding always finds its cells and comes to an end, so neither can leave a week unpublished.
+- The cell for a pair that doesn't exist shows `0`. So all of that holds for a reader who knows the pairs.
+- Merging always makes crowds, and hiding finds its cells, at the latest once every device is merged. Both come to an end, so neither can leave a week unpublished.
 
 **Of how much is withheld:**
 - Nothing in a table is hidden unless one of its cells is small.
-- To cover the rows and columns one at a time, at most four cells are hidden for each small one, and four more for each row or column that has several cells below a crowd which add up to a small group.
-- Each of those rectangles is for a small cell, or for the smallest cell still shown in a row or a column whose hidden cells add up to a small group. It's the cheapest one for that cell: the fewest empty cells, then the fewest cells lost, then the fewest reports.
-- More are hidden only for a small cell in which a search finds no room for a crowd. Each is the cheapest that can bring it more reports, and it gets at most one for each report that it lacks.
-- Of an attribute's values that are crowds, at most one is merged, unless there are more than 50.
+- A finished table has at most four hidden cells for each small one, four for each row or column that has several cells below a crowd which add up to a small group, and four for each report that a small cell lacks.
+- The first two allowances are for the rectangles that cover the rows and columns one at a time. Each is for a small cell, or for the smallest cell that's still shown and has a rectangle, in a row or a column whose hidden cells add up to a small group. It's the cheapest one for that cell among the pairs that exist: the fewest empty cells, then the fewest cells lost, then the fewest reports.
+- Every other hidden cell is a corner of a rectangle that was added for a small cell in which a search still found no room for a crowd. So nothing is added once they all have room. Each is the cheapest that can bring that cell more reports, and it gets at most one for each report that it lacks.
+- Of an attribute's values that are crowds, at most one is merged, unless there are more than 50. Only devices are merged beyond that, and only if hiding found no cover.
 
 **Of replies:**
 - Counting reports in an open week changes no reply to any request.
@@ -78,6 +96,7 @@ The server closes the connection after `ERR bad-request`, and after `ERR busy` i
 
 **Of counting:**
 - A datagram adds at most its own report to the batch that's waiting. Saving a batch adds each of its groups exactly once, or not at all if that week is closed or full.
+- A batch drops a report only if it already has 100,000 different ones for that same week. Counting more reports never stops a week from being full.
 - A batch is kept for another try only if the store says that it wasn't saved.
 
 **Of every change to the saved data,** and checked again as it's made:
@@ -88,7 +107,8 @@ The server closes the connection after `ERR bad-request`, and after `ERR busy` i
 ### Where the proofs stop
 - They reach the words on each line of a table. Lining those up is a library's job, and is only tested.
 - They start from a parsed report or request, the week that a moment is in, and the minimum crowd that's passed in. Working those out is only tested.
-- They don't say that the fewest possible cells are hidden. In a table with many small cells, the limits above can be more than it has.
+- They don't say that the fewest possible cells are hidden. In a table with many small cells, the limit on their number can be more than it has.
+- They don't say that devices are merged only if no cover exists. Hiding only tries rectangles that have the cell to be covered as a corner, so it can miss a longer way round.
 - They say nothing of how long a reply takes. The largest week closes in about two seconds. With a minimum crowd of 1,000, a forged one can take a minute. Readers wait meanwhile, and reports may be lost.
 - They assume that the store and the other libraries work as documented, that memory doesn't run out, and that no count overflows.
 
@@ -96,17 +116,18 @@ The server closes the connection after `ERR bad-request`, and after `ERR busy` i
 Each count of reports is tested once more as it's written out, though that's proved never to fail. If it did, or closing a week panicked or ran out of memory, that week and later ones would stay unpublished, and the log would say so.
 
 ### Only tested
-- Which families are listed, which category joins a small `other`, and the order of rows and columns.
-- That the search for room for a crowd finds it wherever there is some. What it finds is checked on every call, so a wrong answer could only hide more.
+- Which families are listed, which category joins `other`, and the order of rows and columns.
+- That devices join `other` one category at a time, and stop as soon as there's cover.
+- That the search for room for a crowd finds it wherever there is some. What it finds is checked on every call, so a wrong answer could only hide or merge more.
 - That `WEEKS` lists every closed week.
 - The loop that receives reports, saves them and closes weeks, including that crashes and disk faults count nothing twice.
 - That a closed week's reports are erased from the files, even after a crash.
 - That readers who stall or flood the server don't cut off others, or keep them waiting. They can still take every slot, and then newcomers get `ERR busy`.
 
 ## What it doesn't protect against
-- Forged reports. Someone who sends some can subtract them again, and so see a small group. They can also fill a week with made-up kinds, so that real reports are dropped.
-- Outside knowledge. A reader who can guess a hidden cell, such as that no desktop runs Android, or who compares similar weeks, may work out others exactly.
-- Estimates. The totals put bounds on a hidden cell, and knowing how cells are chosen narrows them. That can leave just one value, rarely with a minimum crowd of 10, and often with 2.
+- Forged reports. Someone who sends some can subtract them again, and so see a small group. They can also fill a week with made-up kinds, so that real reports are dropped. The week then says that it's incomplete, but not what's missing.
+- Outside knowledge other than the pairs above. A reader who can guess a hidden cell, such as that no x86 phone runs iOS or that `other` is all desktops, or who compares similar weeks, may work out others exactly.
+- Estimates. The totals put bounds on a hidden cell, and knowing how cells and merges are chosen narrows them, since that's never random. That can leave just one value, rarely with a minimum crowd of 10, and often with 2.
 - Knowing that a week was small. One that's withheld had at least one report, since an empty week isn't published.
 - A wrong clock. If it jumps ahead, the open week is published early and the rest of its reports are dropped.
 - The network. Reports aren't encrypted, and those who carry them can see who sent them.
