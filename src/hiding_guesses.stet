@@ -98,12 +98,6 @@ fn cover_small_cell(counts: Counts, min_crowd: MinCrowd, edit hidden: Set<Spot>,
       if (cell.0 == row) != (cell.1 == column) { change_at(guess.changes, cell) <= 0 }
     }
 
-    invariant every start: Set<Spot> {
-      if is_needed_cover(counts, start, old hidden, min_crowd) {
-        is_needed_cover(counts, start, hidden, min_crowd)
-      }
-    }
-
     invariant hidden.size
       <= (old hidden).size
         + 4 * min(change_at(guess.changes, spot), min_crowd - counts.true_count(spot))

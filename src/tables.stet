@@ -153,9 +153,13 @@ fn Table.with_cover(rows: Axis, columns: Axis, groups: [Group], min_crowd: MinCr
     line_matches(protected, counts.column_spots(column), column_of(cells, column))
   }
 
-  proof known_empty_cells_have_no_reports(rows, columns, groups)
   proof totals_add_up(row_totals, rows, groups, min_crowd)
   proof remainders_add_up(cells, row_totals, min_crowd)
+
+  // Without this, the note's claim needs the prover's longer search.
+  prove is_safe(hidden_reports, min_crowd)
+
+  proof known_empty_cells_have_no_reports(rows, columns, groups)
   Table {
     min_crowd,
     rows,
