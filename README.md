@@ -10,7 +10,7 @@ Apps send one anonymous UDP report a week, with their version, operating system 
     echo 'crowd1 app=7.3 os=android.14 device=phone.arm64' > /dev/udp/127.0.0.1/7400
     exec 3<>/dev/tcp/127.0.0.1/7401; echo WEEKS >&3; head -1 <&3
 
-That prints `OK 0` until the first week closes, a few seconds after Monday 00:00 UTC. Keep the data folder private, since it has the open week's true counts. Allow the server 128 MB of memory: a full week takes up to 64 MB to collect and close, and readers may use half of the limit.
+That prints `OK 0` until the first week closes, a few seconds after Monday 00:00 UTC. Keep the data folder private, since it has the open week's true counts. Allow the server 128 MB of memory: a full week takes up to 64 MB to collect and close, and readers may use half of the limit. Reports that the disk refuses wait in memory. If it refuses three full weeks in a row, they no longer fit, and nothing is saved until a restart discards them.
 
 ## Reports
 A report is one datagram like the one above, with its fields in that order. It gets no reply, and anything else is ignored.
