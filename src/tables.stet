@@ -122,6 +122,7 @@ pub fn Table.new(rows: Axis, columns: Axis, groups: [Group], min_crowd: MinCrowd
 fn Table.with_cover(rows: Axis, columns: Axis, groups: [Group], min_crowd: MinCrowd) -> Table {
   proved require groups.sum(group => group.size) >= min_crowd
   proved require rows.divides(groups, min_crowd) and columns.divides(groups, min_crowd)
+  claim tabulate(rows, columns, groups).has_safe_totals(min_crowd)
   claim succeeds == (hiding.protect(tabulate(rows, columns, groups), min_crowd) returns _)
   claim succeeds or any spot: Spot { is_known_empty(spot, rows, columns) }
   claim fails or (identical(result.rows, rows) and identical(result.columns, columns))
