@@ -1,7 +1,7 @@
 # Notes
 
 ## Open questions
-- **Should hiding search harder before devices are merged?** The ticket merges where no cover "is found". Hiding looks as it always has, at rectangles that have the cell to be covered as a corner. A chain of rectangles can give cover where none of those does. In a model of 3,000 made-up weeks, 921 merged devices for cover, and in 276 a chain would have saved at least one merge. It would hide more cells instead, and need a looser limit on how many.
+None.
 
 ## Rules that must always hold
 1. No published count of reports is above zero and below the minimum crowd size. That goes for cells, totals and the note on what was withheld.
@@ -13,6 +13,9 @@
 7. Nothing is kept about a sender but the report's coarse attributes, and those are erased when the week closes.
 8. A week that dropped reports because it was full says so, unless everything in it is withheld.
 9. Only a limited number of cells is hidden for each small one.
+10. The true number of a week's counted reports that fit a selection is never below `SHARE`'s `least` or above its `most`.
+11. Requiring the version that `CUTOFF` names never loses more than PERCENT of the counted reports, in any week that it used.
+12. `SHARE` and `CUTOFF` tell a reader nothing that `WEEKS` and `GET` don't, and nothing more is kept about a closed week than its tables show.
 
 ## Other rules
 - A report belongs to the week in which it arrives, by the server's clock. If the clock is set back into a closed week, reports are dropped and that's logged.
@@ -26,3 +29,5 @@
 - Zero is published. An empty cell is hidden as cover only if no rectangle that would do has fewer empty cells.
 - The note on a table counts its hidden cells. That's a number of cells and not of people, so it may be below the minimum crowd.
 - A datagram may have 512 bytes, and a reader's line 256.
+- A range may begin or end at `W53` of a year that has only 52 weeks, since `GET` takes that spelling. It doesn't count toward the 53 calendar weeks.
+- A flood of `SHARE` and `CUTOFF` requests doesn't cut off other readers or lose reports.
