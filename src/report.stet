@@ -46,6 +46,30 @@ pub Report is Ordered
 
 pub type Attribute = app | os | device
 
+// One side of a value's dot. It's a version's own number, or a name's place in the vocabulary.
+pub type Part = Int where 0 <= it <= 999
+
+// Reads what comes before the dot.
+pub fn Attribute.parse_family(self, text: Str) -> Part? {
+  match self {
+    :app => parse_version_number(text)
+    :os => Part.of(try systems.find(text))
+    :device => Part.of(try device_forms.find(text))
+  }
+}
+
+// Reads what comes after the dot, unless that's "other".
+pub fn Attribute.parse_detail(self, text: Str) -> Part? {
+  match self {
+    :app | :os => parse_version_number(text)
+    :device => Part.of(try processors.find(text))
+  }
+}
+
+fn parse_version_number(text: Str) -> Part? {
+  if is_version_number(text) { Part.of(try text.to_int()) } else { none }
+}
+
 // Returns the value that the report is counted under. A report is saved as it was sent.
 pub fn Report.value(self, attribute: Attribute) -> Str {
   claim if attribute is :device {

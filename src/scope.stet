@@ -1,0 +1,21 @@
+// Which values a category could stand for, as numbers that can be compared.
+import ./category { other }
+import ./report { Attribute, Part }
+
+// What an app really is or runs on, in full detail, whatever it sent.
+pub data Value { family: Part, detail: Part }
+
+pub Value is Ordered
+
+// An app may send less detail than it has. So "android.other" could be any value in its family,
+// even one that's listed beside it, and "other" could be anything.
+pub type Scope = one(Value) | family(Part) | anything
+
+// Reads a category such as "android.14", "android.other" or "other".
+pub fn Scope.parse(attribute: Attribute, text: Str) -> Scope? {
+  if text == other { return :anything }
+  (before_dot, after_dot) = text.cut('.')
+  family = try attribute.parse_family(before_dot)
+  if after_dot == other { return :family(family) }
+  :one(Value { family, detail: try attribute.parse_detail(try after_dot) })
+}

@@ -1,0 +1,65 @@
+// The values that a reader asks about, and how well a published category fits them.
+import ./report { Attribute, Part }
+import ./scope { Scope, Value }
+
+pub type Condition = value(Value) | family(Part) | processor(Part) | older_than(Value)
+
+pub data Selection { attribute: Attribute, condition: Condition }
+
+// Reads a selection such as "app=7.3", "os=android", "device=arm32" or "os<android.10".
+pub fn Selection.parse(word: Str) -> Selection? {
+  is_comparison = word.has('<')
+  (name, rest) = if is_comparison { word.cut('<') } else { word.cut('=') }
+  attribute = try Attribute.from_name(name)
+  text = try rest
+  condition = if is_comparison {
+    parse_older(attribute, text)
+  } else {
+    parse_equal(attribute, text)
+  }
+
+  Selection { attribute, condition: try condition }
+}
+
+fn parse_older(attribute: Attribute, text: Str) -> Condition? {
+  if attribute is :device { return none }
+  :one(version) = (try Scope.parse(attribute, text)) else return none
+  :older_than(version)
+}
+
+fn parse_equal(attribute: Attribute, text: Str) -> Condition? {
+  if Scope.parse(attribute, text) is some(:one(value)) { return :value(value) }
+  if attribute.parse_family(text) is some(family) { return :family(family) }
+  if attribute is :device { :processor(try attribute.parse_detail(text)) } else { none }
+}
+
+// Returns whether every value in the scope fits.
+pub fn Selection.must_fit(self, scope: Scope) -> Bool {
+  match (scope, @condition) {
+    (:one(value), :value(wanted)) => value == wanted
+    (:one(value), :family(wanted)) => value.family == wanted
+    (:one(value), :processor(wanted)) => value.detail == wanted
+    (:one(value), :older_than(version)) => @is_older_family(value.family, version)
+      or (value.family == version.family and value.detail < version.detail)
+    (:family(family), :family(wanted)) => family == wanted
+    (:family(family), :older_than(version)) => @is_older_family(family, version)
+    (:family(_), :value(_) | :processor(_)) | (:anything, _) => false
+  }
+}
+
+// Returns whether any value in the scope fits. "other" always could, even for "app<0.0".
+pub fn Selection.could_fit(self, scope: Scope) -> Bool {
+  match (scope, @condition) {
+    (:one(_), _) => @must_fit(scope)
+    (:family(family), :value(wanted)) => family == wanted.family
+    (:family(family), :family(wanted)) => family == wanted
+    (:family(family), :older_than(version)) =>
+      @is_older_family(family, version) or (family == version.family and version.detail > 0)
+    (:family(_), :processor(_)) | (:anything, _) => true
+  }
+}
+
+// Every 6.x is older than 7.0, but one system isn't older than another.
+fn Selection.is_older_family(self, family: Part, version: Value) -> Bool {
+  @attribute is :app and family < version.family
+}
