@@ -1,0 +1,28 @@
+// The weeks that the tests of SHARE and CUTOFF share.
+import ./publication
+import ./report { Group }
+import ./week { Week }
+
+// Takes a report's values, as in "7.3 android.14 phone.arm64".
+pub fn group(size: Size, values: Str) -> Group {
+  [app, os, device] = values.words().list()[..] else panic("a report has three values")
+  Group { report: report.Report { app, os, device }, size }
+}
+
+pub fn published(groups: [Group], is_full: Bool = false) -> Text {
+  publication.publish(Week { year: 2026, number: 50 }, groups, 10, is_full).text
+}
+
+pub fn merged_week() -> List<Group> {
+  [
+    group(200, "7.10 android.14 phone.arm64"),
+    group(50, "7.9 ios.18 tablet.arm64"),
+    group(26, "7.9 android.9 phone.arm32"),
+    group(6, "6.1 android.7 phone.arm32"),
+    group(6, "6.2 android.8 phone.arm32"),
+    group(6, "5.0 linux.6 desktop.x64"),
+    group(6, "4.0 windows.10 desktop.x86"),
+  ]
+}
+
+pub fn withheld_week() -> List<Group> { [group(3, "7.9 android.9 phone.arm32")] }

@@ -1,0 +1,59 @@
+// Reads one attribute's totals back from a closed week's text. That's all that's kept of the week,
+// and every version has written it the same way.
+import ./category { Category }
+import ./report { Attribute }
+import ./scope { Scope }
+
+pub data Total { category: Category, scope: Scope, reports: Size }
+
+// A week's reports, divided among an attribute's categories.
+pub data Totals { reports: Size, is_incomplete: Bool, categories: List<Total> }
+  where @reports > 0 and @reports == @categories.sum(total => total.reports)
+
+// Returns none if the week is withheld.
+pub fn read(text: Str, attribute: Attribute) -> Totals? {
+  lines = text.lines()
+  if lines.any(line => line.starts_with("withheld: ")) { return none }
+
+  reports =
+    lines.first_where(line => line.starts_with("reports: ")) else panic("a week has a total")
+  Totals {
+    reports: parse_count(last_word(reports)),
+    is_incomplete: lines.any(line => line.starts_with("incomplete: ")),
+    categories: match attribute {
+      :app => row_totals(table_lines(lines, "app/os "), attribute)
+      :os => column_totals(table_lines(lines, "app/os "), attribute)
+      :device => row_totals(table_lines(lines, "device/os "), attribute)
+    },
+  }
+}
+
+// Returns a table's heading, its rows and its line of totals.
+fn table_lines(lines: [Str], corner: Str) -> [Str] {
+  top = lines.find_where(line => line.starts_with(corner)) else panic("a week has both tables")
+  size =
+    lines[top..].find_where(line => line.starts_with("hidden: ")) else panic("a table has a note")
+  lines[top..top + size]
+}
+
+fn row_totals(lines: [Str], attribute: Attribute) -> List<Total> {
+  lines[1..lines.size - 1].map(row => parse_total(attribute, row.cut(' ').0, last_word(row)))
+}
+
+fn column_totals(lines: [Str], attribute: Attribute) -> List<Total> {
+  names = lines[0].words().list()
+  counts = lines[lines.size - 1].words().list()
+  List.filled_by(
+    names.size - 2,
+    column => parse_total(attribute, names[column + 1], counts[column + 1]),
+  )
+}
+
+fn parse_total(attribute: Attribute, category: Str, count: Str) -> Total {
+  scope = Scope.parse(attribute, category) else panic("a table's labels are categories")
+  Total { category, scope, reports: parse_count(count) }
+}
+
+fn parse_count(word: Str) -> Size { Size(word.to_int() else panic("a total is never hidden")) }
+
+fn last_word(line: Str) -> Str { line.cut_last(' ').1 else line }
