@@ -4,6 +4,7 @@ import server/scenarios {
   checkpoint, day, move_clock, power_loss, send_sigterm, set_disk_fault, start, wait, write_bytes,
 }
 import ./report { Group, Report }
+import ./samples
 import ./week { Week }
 
 with scenarios
@@ -116,7 +117,14 @@ test "an open week looks the same with reports as without" {
 fn replies_with_open_reports(datagram: Str, times: Int) -> Text {
   var replies = ""
   with_server(() => {
-    requests = "WEEKS\nGET 2027-W01\nGET 2027-W02\nGET 2027-W03\nGET"
+    requests = """
+      WEEKS
+      GET 2027-W01
+      GET 2027-W02
+      GET 2027-W03
+      SHARE os=ios 2027-W01 2027-W03
+      GET
+      """
     send(android, 12)
     send(iphone, 3)
     replies += ask(requests)
@@ -176,6 +184,56 @@ test "the operator chooses the minimum crowd" {
 test "a minimum crowd that would protect nobody is refused" {
   scenarios.run(main, autostart: false, () => {
     expect scenarios.run_command("{addresses.join(" ")} --min-crowd 1").exit_code == 2
+  })
+}
+
+// ## Support decisions
+
+// Closes three weeks of 2026, with none for W52, and leaves 50 reports in the open 2027-W01.
+fn send_sample_weeks() {
+  set_clock("2026-12-10T12:00:00Z")
+  for groups in samples.weeks() {
+    for Group { report, size } in groups {
+      send("crowd1 app={report.app} os={report.os} device={report.device}", size)
+    }
+
+    end_week()
+  }
+
+  send(android, 50)
+  wait_for_save()
+}
+
+test "SHARE has a line for each closed week, which a new minimum crowd doesn't change" {
+  with_server(() => {
+    send_sample_weeks()
+    expected = """
+      OK 4
+      week,reports,least,most,least_percent,most_percent,note
+      2026-W50,300,26,50,8.6,16.7,
+      2026-W51,,,,,,withheld
+      2026-W53,400,20,20,5.0,5.0,
+
+      """
+    expect ask("SHARE os<android.10 2026-W49 2027-W01") == expected
+    expect ask("SHARE app=7 2027-W01 2027-W01") == "OK 1\n{samples.header}"
+    expect ask("SHARE app=7 2026-W52 2026-W52") == "OK 1\n{samples.header}"
+    send_sigterm()
+    start(addresses + ["--min-crowd", "50"])
+    expect ask("SHARE os<android.10 2026-W49 2027-W01") == expected
+  })
+}
+
+test "a SHARE that's misspelled, or covers too many weeks, is a bad request" {
+  with_server(() => {
+    expect ask("SHARE app=7 2026-W01 2026-W53") == "OK 1\n{samples.header}"
+    for weeks in ["2026-W01 2027-W01", "2026-W53 2026-W50", "2026-W50"] {
+      expect ask("SHARE app=7 {weeks}") == "ERR bad-request\n"
+    }
+
+    for selection in ["app<7", "app=07.1", "os=android.other", "os=other", "device<phone.arm64"] {
+      expect ask("SHARE {selection} 2026-W50 2026-W53") == "ERR bad-request\n"
+    }
   })
 }
 

@@ -4,8 +4,11 @@ import net
 import server/listener
 import server/saved_state
 import ./report { Report }
+import ./selection { Selection }
+import ./share
 import ./state { ClosedWeeks, State, database }
-import ./week { Week }
+import ./totals
+import ./week { Week, WeekRange }
 
 const max_line_size = 256
 
@@ -19,12 +22,14 @@ pub const options: listener.Options = listener.Options {
   shutdown_timeout: 4s,
 }
 
-type Request = list_weeks | get(Week)
+type Request = list_weeks | get(Week) | share(Selection, WeekRange)
 
 fn parse_request(line: [u8]) -> Request? {
   match (try line.utf8()).words().list() {
     ["WEEKS"] => :list_weeks
     ["GET", week] => :get(try Week.parse(week))
+    ["SHARE", selection, first, last] =>
+      :share(try Selection.parse(selection), try WeekRange.parse(first, last))
     else => none
   }
 }
@@ -45,6 +50,10 @@ fn reply(closed: ClosedWeeks, request: Request) -> Text {
     :get(week) => {
       publication = closed.get(week) else return "ERR unpublished\n"
       listing(publication.text)
+    }
+    :share(selection, range) => {
+      weeks = totals.read_range(closed, range, selection.attribute)
+      listing(share.spreadsheet(selection, weeks))
     }
   }
 }

@@ -3,6 +3,8 @@ import ./publication
 import ./report { Group }
 import ./week { Week }
 
+pub const header = "week,reports,least,most,least_percent,most_percent,note\n"
+
 // Takes a report's values, as in "7.3 android.14 phone.arm64".
 pub fn group(size: Size, values: Str) -> Group {
   [app, os, device] = values.words().list()[..] else panic("a report has three values")
@@ -26,3 +28,13 @@ pub fn merged_week() -> List<Group> {
 }
 
 pub fn withheld_week() -> List<Group> { [group(3, "7.9 android.9 phone.arm32")] }
+
+// The reports of 2026-W50 to 2026-W53.
+pub fn weeks() -> List<List<Group>> {
+  exact_week: List<Group> = [
+    group(340, "7.10 android.14 phone.arm64"),
+    group(40, "7.9 android.10 phone.arm64"),
+    group(20, "7.9 android.9 tablet.arm32"),
+  ]
+  [merged_week(), withheld_week(), [], exact_week]
+}

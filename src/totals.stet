@@ -3,12 +3,26 @@
 import ./category { Category }
 import ./report { Attribute }
 import ./scope { Scope }
+import ./state { ClosedWeeks }
+import ./week { Week, WeekRange }
 
 pub data Total { category: Category, scope: Scope, reports: Size }
 
 // A week's reports, divided among an attribute's categories.
 pub data Totals { reports: Size, is_incomplete: Bool, categories: List<Total> }
   where @reports > 0 and @reports == @categories.sum(total => total.reports)
+
+// A withheld week has no totals.
+pub data WeekTotals { week: Week, totals: Totals? }
+
+// Returns the totals of each closed week in the range, oldest first.
+pub fn read_range(closed: ClosedWeeks, range: WeekRange, attribute: Attribute) -> List<WeekTotals> {
+  weeks = closed.all().from(range.first).through(range.last)
+  weeks.map(row => WeekTotals {
+    week: row.key(),
+    totals: row.read(saved => read(saved.text, attribute)),
+  })
+}
 
 // Returns none if the week is withheld.
 pub fn read(text: Str, attribute: Attribute) -> Totals? {
