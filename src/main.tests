@@ -123,6 +123,7 @@ fn replies_with_open_reports(datagram: Str, times: Int) -> Text {
       GET 2027-W02
       GET 2027-W03
       SHARE os=ios 2027-W01 2027-W03
+      CUTOFF ios 100 2027-W01 2027-W03
       GET
       """
     send(android, 12)
@@ -234,6 +235,27 @@ test "a SHARE that's misspelled, or covers too many weeks, is a bad request" {
     for selection in ["app<7", "app=07.1", "os=android.other", "os=other", "device<phone.arm64"] {
       expect ask("SHARE {selection} 2026-W50 2026-W53") == "ERR bad-request\n"
     }
+  })
+}
+
+test "CUTOFF uses the closed weeks that aren't withheld" {
+  with_server(() => {
+    send_sample_weeks()
+    expect ask("CUTOFF android 8 2026-W49 2027-W01") == "OK 1\nandroid.9\n"
+    expect ask("CUTOFF app 5 2026-W51 2026-W52") == "OK 1\nunknown: no figures\n"
+    expect ask("CUTOFF app 5 2027-W01 2027-W01") == "OK 1\nunknown: no figures\n"
+  })
+}
+
+test "a CUTOFF that's misspelled, or covers too many weeks, is a bad request" {
+  with_server(() => {
+    for words in [
+      "phone 5", "os 5", "other 5", "7 5", "app", "app 100.1", "app 0.25", "app 05", "app 5%",
+    ] {
+      expect ask("CUTOFF {words} 2026-W50 2026-W53") == "ERR bad-request\n"
+    }
+
+    expect ask("CUTOFF app 5 2026-W01 2027-W01") == "ERR bad-request\n"
   })
 }
 

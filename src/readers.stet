@@ -3,6 +3,8 @@
 import net
 import server/listener
 import server/saved_state
+import ./cutoff { Software }
+import ./percent { Percent }
 import ./report { Report }
 import ./selection { Selection }
 import ./share
@@ -22,7 +24,11 @@ pub const options: listener.Options = listener.Options {
   shutdown_timeout: 4s,
 }
 
-type Request = list_weeks | get(Week) | share(Selection, WeekRange)
+type Request =
+  | list_weeks
+  | get(Week)
+  | share(Selection, WeekRange)
+  | cutoff(Software, Percent, WeekRange)
 
 fn parse_request(line: [u8]) -> Request? {
   match (try line.utf8()).words().list() {
@@ -30,6 +36,11 @@ fn parse_request(line: [u8]) -> Request? {
     ["GET", week] => :get(try Week.parse(week))
     ["SHARE", selection, first, last] =>
       :share(try Selection.parse(selection), try WeekRange.parse(first, last))
+    ["CUTOFF", what, bearable, first, last] => :cutoff(
+      try Software.parse(what),
+      try percent.parse(bearable),
+      try WeekRange.parse(first, last),
+    )
     else => none
   }
 }
@@ -54,6 +65,10 @@ fn reply(closed: ClosedWeeks, request: Request) -> Text {
     :share(selection, range) => {
       weeks = totals.read_range(closed, range, selection.attribute)
       listing(share.spreadsheet(selection, weeks))
+    }
+    :cutoff(software, bearable, range) => {
+      weeks = totals.read_range(closed, range, software.attribute())
+      listing("{cutoff.answer(software, bearable, weeks)}\n")
     }
   }
 }

@@ -15,7 +15,7 @@ test "closed weeks are listed in order, and each can be fetched" {
   expect reply(closed, :get(Week { year: 2027, number: 2 })) == "ERR unpublished\n"
 }
 
-// ## SHARE
+// ## SHARE and CUTOFF
 
 // Closes a week for each list that has any reports, from 2026-W50 on.
 fn closed_weeks(weeks: [List<Group>]) -> ClosedWeeks {
@@ -57,4 +57,26 @@ test "a full week's figures are marked as incomplete" {
   closed.insert(week, publication.publish(week, groups, 10, is_full: true))
   expect ask(closed, "SHARE os=android 2026-W50 2026-W50")
     == "OK 2\n{header}2026-W50,100000,100000,100000,100.0,100.0,incomplete\n"
+  expect ask(closed, "CUTOFF android 5 2026-W50 2026-W50") == "OK 1\nunknown: incomplete\n"
+
+  // One such week is enough, even with no candidate, but only if it's in the range.
+  next_week = Week { ..week, number: 51 }
+  closed.insert(next_week, publication.publish(next_week, samples.merged_week(), 10))
+  expect ask(closed, "CUTOFF macos 100 2026-W50 2026-W51") == "OK 1\nunknown: incomplete\n"
+  expect ask(closed, "CUTOFF android 8 2026-W51 2026-W51") == "OK 1\nandroid.9\n"
+}
+
+test "CUTOFF names the newest listed version that passes in every week" {
+  (question, version) = each(
+    ("android 7.9 2026-W50", "none"),
+    ("android 8 2026-W50", "android.9"),
+    ("android 16.6 2026-W50", "android.9"),
+    ("android 16.7 2026-W50", "android.14"),
+    ("app 33.3 2026-W50", "7.9"),
+    ("app 33.4 2026-W50", "7.10"),
+    ("ios 4 2026-W50", "ios.18"),
+    ("macos 100 2026-W50", "none"),
+    ("android 5 2026-W53", "android.10"),
+  )
+  expect ask(closed_weeks(samples.weeks()), "CUTOFF {question} 2026-W53") == "OK 1\n{version}\n"
 }

@@ -1,16 +1,24 @@
 // SHARE: how many of each week's reports fit a selection, as far as its published totals say.
-import ./percent
+import ./percent { Percent }
 import ./selection { Selection }
 import ./totals { Totals, WeekTotals }
 
 const header = "week,reports,least,most,least_percent,most_percent,note\n"
 
-pub fn least(selection: Selection, totals: Totals) -> Int {
+fn least(selection: Selection, totals: Totals) -> Int {
   totals.categories.sum(total => if selection.must_fit(total.scope) { total.reports } else { 0 })
 }
 
-pub fn most(selection: Selection, totals: Totals) -> Int {
+fn most(selection: Selection, totals: Totals) -> Int {
   totals.categories.sum(total => if selection.could_fit(total.scope) { total.reports } else { 0 })
+}
+
+fn least_percent(selection: Selection, totals: Totals) -> Percent {
+  percent.of(least(selection, totals), totals.reports, :floor)
+}
+
+pub fn most_percent(selection: Selection, totals: Totals) -> Percent {
+  percent.of(most(selection, totals), totals.reports, :ceiling)
 }
 
 pub fn spreadsheet(selection: Selection, weeks: [WeekTotals]) -> Text {
@@ -20,9 +28,8 @@ pub fn spreadsheet(selection: Selection, weeks: [WeekTotals]) -> Text {
 fn line(selection: Selection, closed: WeekTotals) -> Text {
   week = closed.week.name()
   totals = closed.totals else return "{week},,,,,,withheld\n"
-  (low, high) = (least(selection, totals), most(selection, totals))
-  low_percent = percent.of(low, totals.reports, :floor)
-  high_percent = percent.of(high, totals.reports, :ceiling)
+  counts = "{least(selection, totals)},{most(selection, totals)}"
+  percents = "{least_percent(selection, totals)},{most_percent(selection, totals)}"
   note = if totals.is_incomplete { "incomplete" } else { "" }
-  "{week},{totals.reports},{low},{high},{low_percent},{high_percent},{note}\n"
+  "{week},{totals.reports},{counts},{percents},{note}\n"
 }
