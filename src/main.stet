@@ -4,6 +4,7 @@
 // merged or hidden. README.md describes the protocols.
 import cli
 import net
+import semaphore
 import system
 import tasks
 import server/listener
@@ -44,5 +45,7 @@ fn main() {
   system.private_file_modes()
   options = cli.read<Options>("crowd-guard")
   folder: Path = options.data?.path() else "data"
-  with saved_state.Store = database.open_in(folder) { database.upkeep().run(() => serve(options)) }
+  with saved_state.Store = database.open_in(folder), readers.Turns = semaphore.Semaphore.new(1) {
+    database.upkeep().run(() => serve(options))
+  }
 }

@@ -377,6 +377,26 @@ test "apps and readers that act together as a week ends lose nothing" {
   })
 }
 
+test "readers who ask SHARE and CUTOFF together each get their own replies, in order" {
+  with_server(() => {
+    send(android, 10)
+    end_week()
+    replies = simulate(only: [], () => tasks.map_index(3, i => {
+      send(android, 4, app: "app-{i}")
+      requests = "SHARE app=7.{2 + i} 2027-W01 2027-W02\nWEEKS\nCUTOFF app 0 2027-W01 2027-W02"
+      ask(requests, reader: "reader-{i}")
+    }))
+
+    for i, figures in ["0,0,0.0,0.0", "10,10,100.0,100.0", "0,0,0.0,0.0"] {
+      expect replies[i]
+        == "OK 2\n{samples.header}2027-W01,10,{figures},\nOK 1\n2027-W01\nOK 1\n7.3\n"
+    }
+
+    end_week()
+    expect total("2027-W02") == 12
+  })
+}
+
 test "whatever fails as a week closes, its reports are erased from the files" {
   with_server(() => {
     send(android, 10)

@@ -1,6 +1,8 @@
 // The readers' protocol: a request is a line, and its reply is `OK n` and n more lines, or
 // `ERR word`.
 import net
+import semaphore
+import tasks
 import server/listener
 import server/saved_state
 import ./cutoff { Software }
@@ -89,11 +91,23 @@ pub fn open_reports_change_no_reply(
   reply(state.closed, request) == before
 }
 
+// SHARE and CUTOFF can take a millisecond each. If thousands of readers all had theirs worked out
+// in a row, reports would overflow their socket meanwhile. So they go one at a time, and the
+// collector and the other readers run in between.
+pub shared port Turns = semaphore.Semaphore
+
+fn wait_for_turn() {
+  _ = semaphore.with_permit(Turns, () => tasks.sleep(0s)) catch _ {
+    fail listener.EndReason.aborted
+  }
+}
+
 pub fn handle_connection(edit connection: listener.Connection) {
   // A reader is sent nothing but a fixed refusal, or `reply`'s answer to the line that it sent.
   claim never uses network.io except [
     listener.Connection.read_line,
     listener.Connection.send,
+    listener.Connection.flush,
     listener.Connection.mark_idle,
   ]
   claim before listener.Connection.send(_, sent) {
@@ -110,6 +124,11 @@ pub fn handle_connection(edit connection: listener.Connection) {
 
     // A bad line closes the connection, since the client may be speaking some other protocol.
     request = parse_request(line) else return connection.send("ERR bad-request\n")
+    if request is :share(..) | :cutoff(..) {
+      connection.flush()
+      wait_for_turn()
+    }
+
     answer = reply(database.state().closed, request)
     connection.send(answer)
   }

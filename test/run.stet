@@ -13,6 +13,7 @@ import server/saved_state
 import /src/readers
 import /src/report { Report }
 import /src/state { database }
+import /src/totals
 import /src/week { Week }
 
 const rare_version = "987.654"
@@ -138,6 +139,130 @@ fn check_busy_readers(program: Str, port: net.Port, request: Str, tables: Str) {
   stop(server)
 }
 
+// ## A flood of SHARE and CUTOFF
+
+// Makes the largest tables that there can be, without filling the week. Each seed lists different
+// versions, so that CUTOFF has as many candidates as it can.
+fn widest_week(week: Week, seed: Int) -> Map<(Week, Report), Size> {
+  apps = List.filled_by(50, at => "{900 + at}.{100 + seed}")
+    + List.filled_by(50, at => "{900 + at}.other")
+  systems = List.filled_by(50, at => "android.{100 + seed * 15 + at}")
+    + ["android", "ios", "linux", "macos", "windows"].map(system => "{system}.other")
+    + ["other"]
+  devices = ["phone", "tablet", "desktop"].flat_map(
+    form => ["arm32", "arm64", "x86", "x64", "other"].map(processor => "{form}.{processor}")
+  )
+  var counts = Map<(Week, Report), Size>()
+  for row, app in apps + ["other"] {
+    for os in systems {
+      counts[(week, Report { app, os, device: devices[row % devices.size] })] = 1_000_000
+    }
+  }
+
+  counts
+}
+
+// Closes the 53 weeks before this one, and returns their range as a request spells it.
+fn close_widest_year() -> Text {
+  now = Clock.now()
+  weeks = List.filled_by(53, at => Week.at(now - 24h * 7 * (53 - at)))
+  with saved_state.Store = database.open_in("data") {
+    for seed, week in weeks {
+      counts = widest_week(week, seed)
+      _ = database.change(rules.no_caller(), (draft, _) => draft.count_all(counts))
+      _ = database.change(rules.no_caller(), (draft, tx) => draft.close_week(tx.now, 10))
+    }
+
+    database.close()
+  }
+
+  "{weeks[0].name()} {weeks[52].name()}"
+}
+
+// Returns how many reports the open weeks have, by closing them in a copy of the saved data.
+fn open_reports() -> Int {
+  with saved_state.Store = database.open_in("data") {
+    var saved = copy database.state().value, reports = 0
+    database.close()
+
+    // allow(lost-edit): this is a dry run, as the weeks aren't over.
+    while saved.close_week(Clock.now() + 24h * 7, 2) is some(week) {
+      tables = saved.closed.get(week) else panic("the week didn't close")
+      reports += totals.read(tables.text, :app)?.reports else 1  // Only a lone report is withheld.
+    }
+
+    reports
+  }
+}
+
+// Sends about 4,000 a second. The socket can't hold them all, so some are lost unless the server
+// keeps turning to them.
+fn send_steadily(port: net.Port, reports: Int) {
+  :ok(socket) = Udp.connect("127.0.0.1", port) else panic("there's no socket for reports")
+  for number in 0..reports {
+    check(
+      Udp.write(socket, "crowd1 app=7.3 os=other device=other") is :sent,
+      "a report wasn't sent",
+    )
+    if number % 40 == 0 { _ = tasks.sleep(10ms) }
+  }
+}
+
+// Sends requests a hundred at a time and checks their replies, until it's canceled.
+fn keep_asking(port: net.Port, request: Str, expected: Str) {
+  reader = net.connect("127.0.0.1", port)
+  loop {
+    reader.add("{request}\n".repeat(100).bytes)
+    var replies = List<u8>()
+    while replies.size < expected.size * 100 {
+      replies.extend(reader.next() else panic("a reply was cut short"))
+    }
+
+    check(replies == expected.repeat(100).bytes, "a reply changed in a flood")
+  }
+}
+
+fn check_flood_of_questions(program: Str, port: net.Port) {
+  io.remove_tree("data")
+  year = close_widest_year()
+  server = start(program, port)
+  requests = [
+    "SHARE app<925.120 {year}",
+    "CUTOFF app 99 {year}",
+    "CUTOFF android 99 {year}",
+    "GET {year.cut(' ').0}",
+  ]
+  replies = requests.map(request => ask(port, request))
+  check(replies[0].starts_with("OK 54\n"), "SHARE left out a week")
+  check(replies[1] == "OK 1\n948.152\n" and replies[2] == "OK 1\nandroid.929\n", "CUTOFF is wrong")
+  check(
+    replies[3].contains(" of 5656 cells\n") and replies[3].contains(" of 896 cells\n"),
+    "the tables aren't the largest that there can be",
+  )
+
+  sent = 16_000
+  tasks.cancel_when(
+    () => {
+      send_steadily(port, sent)
+      for at, request in requests {
+        reply = tasks.limit_waits(10s, () => ask(port, request))
+        check(reply == replies[at], "a flood changed another reader's reply")
+      }
+    },
+    () => tasks.each_index(
+      2000,
+      at => keep_asking(port, requests[at % 3], replies[at % 3]) catch _ {
+        check(tasks.is_canceled(), "a busy reader was cut off")
+      },
+    ),
+  )
+
+  stop(server)
+  counted = open_reports()
+  Console.print("counted {counted} of {sent} reports during a flood of SHARE and CUTOFF")
+  check(counted == sent, "a flood of SHARE and CUTOFF lost reports")
+}
+
 fn main() {
   program = Env.get("PROGRAM") else panic("PROGRAM isn't set")
   port = settings.port("PORT") else panic("PORT isn't set")
@@ -175,4 +300,5 @@ fn main() {
 
   check_stalled_readers(program, port, request, tables)
   check_busy_readers(program, port, request, tables)
+  check_flood_of_questions(program, port)
 }
