@@ -19,3 +19,13 @@ pub fn Scope.parse(attribute: Attribute, text: Str) -> Scope? {
   if after_dot == other { return :family(family) }
   :one(Value { family, detail: try attribute.parse_detail(try after_dot) })
 }
+
+// ## Terms for claims
+
+pub spec fn Scope.has(self, value: Value) -> Bool {
+  match self {
+    :one(only) => value == only
+    :family(family) => value.family == family
+    :anything => true
+  }
+}

@@ -35,6 +35,15 @@ fn parse_equal(attribute: Attribute, text: Str) -> Condition? {
 
 // Returns whether every value in the scope fits.
 pub fn Selection.must_fit(self, scope: Scope) -> Bool {
+  claim result
+    == (scope is not :anything and every value: Value { not scope.has(value) or @fits(value) })
+
+  // If a family's first and last values both fit, so do the rest.
+  prove if scope is :family(family) {
+    (first, last) = (Value { family, detail: 0 }, Value { family, detail: 999 })
+    scope.has(first) and scope.has(last)
+  }
+
   match (scope, @condition) {
     (:one(value), :value(wanted)) => value == wanted
     (:one(value), :family(wanted)) => value.family == wanted
@@ -49,6 +58,17 @@ pub fn Selection.must_fit(self, scope: Scope) -> Bool {
 
 // Returns whether any value in the scope fits. "other" always could, even for "app<0.0".
 pub fn Selection.could_fit(self, scope: Scope) -> Bool {
+  claim result == (scope is :anything or any value: Value { scope.has(value) and @fits(value) })
+
+  // If any of a family's values fits, it's the one with the wanted detail, or else the first.
+  spec detail: Part = match @condition {
+    :value(wanted) => wanted.detail
+    :processor(wanted) => wanted
+    :family(_) | :older_than(_) => 0
+  }
+
+  prove if scope is :family(family) { scope.has(Value { family, detail }) }
+
   match (scope, @condition) {
     (:one(_), _) => @must_fit(scope)
     (:family(family), :value(wanted)) => family == wanted.family
@@ -62,4 +82,16 @@ pub fn Selection.could_fit(self, scope: Scope) -> Bool {
 // Every 6.x is older than 7.0, but one system isn't older than another.
 fn Selection.is_older_family(self, family: Part, version: Value) -> Bool {
   @attribute is :app and family < version.family
+}
+
+// ## Terms for claims
+
+pub spec fn Selection.fits(self, value: Value) -> Bool {
+  match @condition {
+    :value(wanted) => value == wanted
+    :family(wanted) => value.family == wanted
+    :processor(wanted) => value.detail == wanted
+    :older_than(version) =>
+      value < version and (@attribute is :app or value.family == version.family)
+  }
 }

@@ -2,8 +2,9 @@
 // and every version has written it the same way.
 import ./category { Category }
 import ./report { Attribute }
-import ./scope { Scope }
+import ./scope { Scope, Value }
 import ./state { ClosedWeeks }
+import ./sums
 import ./week { Week, WeekRange }
 
 pub data Total { category: Category, scope: Scope, reports: Size }
@@ -71,3 +72,35 @@ fn parse_total(attribute: Attribute, category: Str, count: Str) -> Total {
 fn parse_count(word: Str) -> Size { Size(word.to_int() else panic("a total is never hidden")) }
 
 fn last_word(line: Str) -> Str { line.cut_last(' ').1 else line }
+
+// ## Terms for claims
+
+// The truth behind one report: its app's real value, and the category that it was counted in.
+pub data Sender { value: Value, counted_in: Scope }
+
+// Whether these totals could have come from just these senders.
+pub spec fn Totals.counts(self, senders: [Sender]) -> Bool {
+  @categories.all_distinct(total => total.scope)
+    and (every sender in senders {
+      sender.counted_in.has(sender.value)
+        and any total in @categories { total.scope == sender.counted_in }
+    })
+    and every total in @categories {
+      total.reports == senders.count(sender => sender.counted_in == total.scope)
+    }
+}
+
+// The totals of some categories add up to the senders who were counted in them.
+pub proof fn chosen_totals_add_up(totals: Totals, senders: [Sender], is_chosen: fn(Scope) -> Bool) {
+  require totals.counts(senders)
+  claim totals.categories.sum(total => if is_chosen(total.scope) { total.reports } else { 0 })
+    == senders.count(sender => is_chosen(sender.counted_in))
+
+  sums.sum_by_parts(
+    senders,
+    totals.categories,
+    (sender, total) => sender.counted_in == total.scope,
+    sender => if is_chosen(sender.counted_in) { 1 } else { 0 },
+    total => if is_chosen(total.scope) { total.reports } else { 0 },
+  )
+}
