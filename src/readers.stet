@@ -58,6 +58,18 @@ fn reply(closed: ClosedWeeks, request: Request) -> Text {
     }
   }
 
+  // SHARE and CUTOFF are made from nothing but the totals in those same texts.
+  claim if request is :share(selection, range) {
+    result == listing(
+      share.spreadsheet(selection, totals.read_range(closed, range, selection.attribute))
+    )
+  }
+
+  claim if request is :cutoff(software, bearable, range) {
+    weeks = totals.read_range(closed, range, if software is :app { :app } else { :os })
+    result == listing("{cutoff.answer(software, bearable, weeks)}\n")
+  }
+
   match request {
     :list_weeks => listing(closed.all().keys().map(week => "{week.name()}\n").join(""))
     :get(week) => {

@@ -18,10 +18,23 @@ pub data WeekTotals { week: Week, totals: Totals? }
 
 // Returns the totals of each closed week in the range, oldest first.
 pub fn read_range(closed: ClosedWeeks, range: WeekRange, attribute: Attribute) -> List<WeekTotals> {
-  weeks = closed.all().from(range.first).through(range.last)
-  weeks.map(row => WeekTotals {
-    week: row.key(),
-    totals: row.read(saved => read(saved.text, attribute)),
+  claim every week: Week {
+    (any each in result { each.week == week })
+      == (closed.row(week) is not none and range.first <= week <= range.last)
+  }
+
+  claim every at in 1..result.size { result[at - 1].week < result[at].week }
+
+  // They come from nothing but the text that GET sends.
+  claim every each in result {
+    closed.row(each.week) is some(saved) and each.totals == read(saved.text, attribute)
+  }
+
+  weeks = closed.all().from(range.first).through(range.last).keys()
+  weeks.map(week => {
+    totals =
+      closed.read(week, saved => read(saved.text, attribute)) else panic("it was just listed")
+    WeekTotals { week, totals }
   })
 }
 
