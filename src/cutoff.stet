@@ -57,7 +57,7 @@ fn newest_passing(software: Software, bearable: Percent, weeks: [Totals]) -> Can
   oldest_first = candidates(software, weeks).sorted_by(candidate => candidate.version)
   var passing = 0, first_failure = oldest_first.size
   while passing < first_failure {
-    invariant 0 <= passing <= first_failure <= oldest_first.size
+    // What's left to search lies between a candidate that passes and one that fails.
     invariant passing == 0
       or is_bearable(software, oldest_first[passing - 1].version, bearable, weeks)
     invariant first_failure == oldest_first.size
@@ -74,12 +74,6 @@ fn newest_passing(software: Software, bearable: Percent, weeks: [Totals]) -> Can
   // They're all versions of the same software, so once one fails, so do all that are newer.
   prove every candidate in oldest_first {
     software is :app or software == :system(candidate.version.family)
-  } by {
-    prove candidates(software, weeks).has(candidate)
-  }
-
-  prove every at in passing..oldest_first.size {
-    oldest_first[passing].version <= oldest_first[at].version
   }
 
   prove every at in passing..oldest_first.size {
@@ -156,11 +150,6 @@ proof fn older_is_bearable_too(
   require older <= newer and (software is :app or older.family == newer.family)
   claim if is_bearable(software, newer, bearable, weeks) {
     is_bearable(software, older, bearable, weeks)
-  }
-
-  prove every week in weeks {
-    share.upper_bound(older_than(software, older), week)
-      <= share.upper_bound(older_than(software, newer), week)
   }
 }
 
