@@ -30,4 +30,3 @@ None.
 - The note on a table counts its hidden cells. That's a number of cells and not of people, so it may be below the minimum crowd.
 - A datagram may have 512 bytes, and a reader's line 256.
 - A range may begin or end at `W53` of a year that has only 52 weeks, since `GET` takes that spelling. It doesn't count toward the 53 calendar weeks.
-- A flood of `SHARE` and `CUTOFF` requests doesn't cut off other readers or lose reports.

@@ -1,5 +1,5 @@
 # Small Crowd Statistics Guard
-Apps send one anonymous UDP report a week, with their version, operating system and kind of device. When the week closes, this server merges rare values into broader categories, hides small cells, and hides further cells so that the totals don't give those away. Readers fetch the fixed tables over TCP.
+Apps send one anonymous UDP report a week, with their version, operating system and kind of device. When the week closes, this server merges rare values into broader categories, hides small cells, and hides further cells so that the totals don't give those away. Readers fetch the fixed tables over TCP, or ask what they mean for the versions that must still be supported.
 
 ## Running it
     stet build
@@ -38,6 +38,8 @@ Anyone who can connect may read. A request is a line, and its reply is `OK n` fo
 |-|-|
 | `WEEKS` | The closed weeks, oldest first |
 | `GET 2027-W01` | That ISO week's tables, or `ERR unpublished` if it's still open or had no reports |
+| `SHARE SELECTION FIRST LAST` | For each week, the least and the most reports that could fit the selection |
+| `CUTOFF WHAT PERCENT FIRST LAST` | The newest version that can be required without losing more than PERCENT of any week's reports |
 
 The server closes the connection after `ERR bad-request`, and after `ERR busy` if it has too many. A week looks like this:
 
@@ -70,6 +72,52 @@ A week holds 100,000 different reports, and then drops new kinds. One that's ful
 
 A closed week never changes, so it keeps the protection that it was closed with. One that an earlier version closed may use a pair that doesn't exist as cover, or be full without saying so.
 
+## Deciding what to support
+Can we require Android 10, if we could bear to lose 8% of reports? First ask how many come from anything older:
+
+    exec 3<>/dev/tcp/127.0.0.1/7401
+    ask() { echo "$1" >&3; read -r status n <&3; echo "$status $n"; [ "$status" = OK ] && head -n "$n" <&3; }
+
+    ask 'SHARE os<android.10 2026-W50 2026-W53'
+    OK 4
+    week,reports,least,most,least_percent,most_percent,note
+    2026-W50,300,26,50,8.6,16.7,
+    2026-W51,,,,,,withheld
+    2026-W53,400,20,20,5.0,5.0,
+
+2026-W50 lists 26 reports as `android.9`. It also has 12 in `android.other` and 12 in `other`, and any of those could be older too. So we'd have lost between 8.6% and 16.7% that week, which is too many. Ask what we can require instead:
+
+    ask 'CUTOFF android 8 2026-W50 2026-W53'
+    OK 1
+    android.9
+
+So we require Android 9 for now, and ask again when more weeks have closed.
+
+These are shares of the reports from consenting apps, and not of all users. Those who don't report may have quite different versions.
+
+Both requests cover the closed weeks from FIRST to LAST inclusive, at most 53 calendar weeks, and leave out open and empty ones alike. They use only the totals that `GET` shows. They're answered one at a time, so in a flood of them each waits its turn, while reports, `WEEKS` and `GET` go ahead.
+
+### SHARE
+| A selection is | For example |
+|-|-|
+| a value | `app=7.3`, `os=android.14`, `device=phone.arm32` |
+| a family | `app=7`, `os=android`, `device=tablet` |
+| a processor on any device | `device=arm32` |
+| the versions older than a value | `app<7.10`, which includes 7.9 and 6.1, or `os<android.10`, which means only Android |
+
+It can't have `other` in it. `least` adds the categories in which every value fits, and `most` those in which any could. Apps may send less detail, so `android.other` could be any Android version, even a listed one. Plain `other` always counts in `most`, and never in `least`. Percentages are of all the week's reports, with the least rounded down and the most up. The note is empty, `incomplete` or `withheld`.
+
+### CUTOFF
+WHAT is `app` or a system, such as `android`. PERCENT is from 0 to 100, with one decimal at most, and no sign or leading zeros. It's a share of all reports, and not just that system's.
+
+Withheld weeks are skipped. The candidates are the exact versions that any remaining week lists. One passes if, in every remaining week, `most_percent` for the versions older than it is at most PERCENT. The answer is the first of these that applies:
+- `unknown: no figures`, if no week remains
+- `unknown: incomplete`, if any says that it's incomplete, since dropped reports could be anything
+- the newest candidate that passes
+- `none`
+
+A large `other` can make it say `none`, since all of those reports could be from older versions. Above, `other` and `android.other` are 8% of 2026-W50, so the answer for 7.9% is `none`.
+
 ## How sure it is
 ### Proved
 **Of every week that this version closes:**
@@ -93,6 +141,12 @@ A closed week never changes, so it keeps the protection that it was closed with.
 **Of replies:**
 - Counting reports in an open week changes no reply to any request.
 - `GET` sends a closed week's saved text as it is, and `ERR unpublished` for any other week.
+
+**Of `SHARE` and `CUTOFF`,** given the totals that are read back from a week's text. Reading them is only tested.
+- They use just the closed weeks in the range, oldest first, and nothing of those but the text that `GET` sends.
+- `least` and `most` add exactly the categories described above, and their percentages are rounded down and up, by less than a tenth.
+- Whatever the apps in each category really had, the number of reports that fit a selection is never below `least` or above `most`.
+- `CUTOFF` gives the first answer in its list that applies. Requiring the version that it names never loses more than PERCENT of the counted reports, in any week that it used.
 
 **Of counting:**
 - A datagram adds at most its own report to the batch that's waiting. Saving a batch adds each of its groups exactly once, or not at all if that week is closed or full.
@@ -120,6 +174,8 @@ Each count of reports is tested once more as it's written out, though that's pro
 - That devices join `other` one category at a time, and stop as soon as there's cover.
 - That the search for room for a crowd finds it wherever there is some. What it finds is checked on every call, so a wrong answer could only hide or merge more.
 - That `WEEKS` lists every closed week.
+- Reading totals back from a week's text, including one that the first version closed, and writing out `SHARE`'s lines. That the totals add up to the week's reports is checked on every call.
+- That a flood of `SHARE` and `CUTOFF`, from 2,000 readers over 53 of the largest weeks, loses no reports and cuts off nobody.
 - The loop that receives reports, saves them and closes weeks, including that crashes and disk faults count nothing twice.
 - That a closed week's reports are erased from the files, even after a crash.
 - That readers who stall or flood the server don't cut off others, or keep them waiting. They can still take every slot, and then newcomers get `ERR busy`.
