@@ -1,12 +1,12 @@
 # Notes
 
 ## Open questions
-None.
+- Is `mismatched reports: withheld` what the owner wants where the number would break rule 1 or 3? The ticket for that line gives no exception, but those rules outrank it. A week with none says `0`, as the ticket asks, so `withheld` does tell a reader that there was at least one. Hiding that too would take withholding some zeros.
 
 ## Rules that must always hold
-1. No published count of reports is above zero and below the minimum crowd size. That goes for cells, totals and the note on what was withheld.
+1. No published count of reports is above zero and below the minimum crowd size. That goes for cells, totals, mismatched reports and the note on what was withheld.
 2. No row or column with a published total has exactly one hidden cell.
-3. Subtraction doesn't find a small group: however many rows and columns are combined, the published numbers leave room for a crowd in each small cell, even for a reader who knows which pairs of system and device don't exist. And no hidden cell has only one value that fits them.
+3. Subtraction doesn't find a small group: however many rows and columns are combined, the published numbers leave room for a crowd in each small cell, even for a reader who knows which pairs of system and device don't exist. And no hidden cell has only one value that fits them. The number of mismatched reports is one of those numbers, and what it leaves of device `other` is such a group.
 4. Nobody can ask about a week that's still open.
 5. A closed week's tables never change.
 6. The server never counts a datagram twice, since that could make a small group look like a crowd.
@@ -15,7 +15,8 @@ None.
 9. Only a limited number of cells is hidden for each small one.
 10. The true number of a week's counted reports that fit a selection is never below `SHARE`'s `least` or above its `most`.
 11. Requiring the version that `CUTOFF` names never loses more than PERCENT of the counted reports, in any week that it used.
-12. `SHARE` and `CUTOFF` tell a reader nothing that `WEEKS` and `GET` don't, and nothing more is kept about a closed week than its tables show.
+12. `SHARE` and `CUTOFF` tell a reader nothing that `WEEKS` and `GET` don't, and nothing more is kept about a closed week than its text shows.
+13. A number on the `mismatched reports` line is the true count of that week's counted reports that named a pair that doesn't exist.
 
 ## Other rules
 - A report belongs to the week in which it arrives, by the server's clock. If the clock is set back into a closed week, reports are dropped and that's logged.
@@ -30,3 +31,5 @@ None.
 - The note on a table counts its hidden cells. That's a number of cells and not of people, so it may be below the minimum crowd.
 - A datagram may have 512 bytes, and a reader's line 256.
 - A range may begin or end at `W53` of a year that has only 52 weeks, since `GET` takes that spelling. It doesn't count toward the 53 calendar weeks.
+- A week that an earlier version closed counts as complete in `SHARE` and `CUTOFF`, unless it says otherwise.
+- The tables never change to make room for the number of mismatched reports. Where it can't stand beside them, the number is what's withheld.
