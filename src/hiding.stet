@@ -4,7 +4,7 @@
 // one of its diagonals to the other without changing any total, so no amount of adding and
 // subtracting rows and columns can work out a corner. More rectangles are hidden until it can't
 // show that any cell is small either. A cell that readers know to be empty is never a corner.
-part hiding_guesses, hiding_proofs
+part hiding_floors, hiding_guesses, hiding_proofs
 
 import ./crowd { MinCrowd, is_safe, is_small }
 

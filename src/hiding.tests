@@ -1,6 +1,7 @@
 import random
+import ./reader_model
 
-fn protected(rows: [List<Int>], ruled_out: [Spot] = []) -> Protected {
+fn counts_of(rows: [List<Int>], ruled_out: [Spot] = []) -> Counts {
   var counts = Counts {
     height: rows.size,
     width: rows[0].size,
@@ -12,7 +13,11 @@ fn protected(rows: [List<Int>], ruled_out: [Spot] = []) -> Protected {
     for column, count in cells { counts.cells[(row, column)] = count }
   }
 
-  protect(counts, 10)
+  counts
+}
+
+fn protected(rows: [List<Int>], ruled_out: [Spot] = []) -> Protected {
+  protect(counts_of(rows, ruled_out), 10)
 }
 
 fn picture(rows: [List<Int>], ruled_out: [Spot] = []) -> Text {
@@ -240,4 +245,63 @@ test "once the rows and columns are covered, more is hidden only if subtraction 
   hidden = cover_lines(table.counts, 10)
   expect table.hidden == hidden
     or exposes_a_small_group(Protected { counts: table.counts, hidden }, height, width)
+}
+
+// ## A reader who's also told that some cells of the first row hold at least so many
+
+fn bears(rows: [List<Int>], take columns: List<Int>, reports: Int) -> Bool {
+  table = protected(rows)
+  can_bear(table.counts, table.hidden, Floor { row: 0, columns, reports }, 10)
+}
+
+test "a floor may not leave a small group in the cells that are shown" {
+  (reports, is_safe) = each((35, true), (34, false), (26, false), (25, true))
+  expect bears([[15, 20, 40]], [0, 1], reports) == is_safe
+}
+
+test "a floor may leave a small group that could be a crowd" {
+  expect bears([[15, 20], [50, 1]], [0], 12)
+}
+
+test "a floor may not take a small cell's room" {
+  // The 3 can only grow as the 30 shrinks.
+  rows: List<List<Int>> = [[30, 20], [3, 20]]
+  expect bears(rows, [0], 23) and not bears(rows, [0], 24)
+
+  // The 20 can make up for it, if that's under the floor too.
+  expect bears(rows, [0, 1], 50)
+}
+
+test "a floor may not show that a hidden cell is empty" {
+  // The 5s have room among themselves, but the 0 has a report only if the 20 beside it loses one.
+  counts = counts_of([[20, 0, 0], [20, 5, 5], [0, 5, 5]])
+  hidden = Set.of([(0, 0), (0, 1), (1, 0), (1, 1), (1, 2), (2, 1), (2, 2)])
+  expect can_bear(counts, hidden, Floor { row: 0, columns: [0], reports: 10 }, 10)
+  expect not can_bear(counts, hidden, Floor { row: 0, columns: [0], reports: 20 }, 10)
+}
+
+test "a floor is refused just where trying every table shows that it gives too much away" (
+  seed: Int,
+) {
+  var rng = random.new(seed)
+  (height, width) = each((2, 4), (3, 3), (4, 3))
+  rows = List.filled_by(height, _ => List.filled_by(width, _ => [0, 0, 1, 2, 3, 4][rng.below(6)]))
+  counts = counts_of(rows)
+  if rows.any(line => is_small(line.sum(), 3)) { return }
+  for column in 0..width {
+    if is_small(rows.sum(line => line[column]), 3) { return }
+  }
+
+  hidden = protect(counts, 3).hidden
+  for columns in subsets(width) {
+    for reports in 1..=columns.sum(column => rows[0][column]) {
+      expect can_bear(counts, hidden, Floor { row: 0, columns, reports }, 3)
+        == reader_model.keeps_rule_3(
+          rows,
+          hidden.keys().sorted(),
+          3,
+          table => columns.sum(column => table[0][column]) - reports,
+        )
+    }
+  }
 }

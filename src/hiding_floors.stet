@@ -1,0 +1,100 @@
+// Says whether a finished table stays safe beside one more number, which counts some of the reports
+// in one row. That tells a reader that the cells they could be in hold at least so many.
+part of hiding
+
+// These cells of one row hold at least this many reports between them.
+pub data Floor { row: Int, columns: List<Int>, reports: Int }
+
+// Returns how many reports the floor's cells have beyond it, which a reader may get by subtracting.
+fn Floor.spare(self, counts: Counts, guess: Guess) -> Int {
+  @columns.sum(column => guess.at(counts, (@row, column))) - @reports
+}
+
+// Returns whether each small cell could still be a crowd, and so could the spare reports if they're
+// few, and whether each hidden cell that's empty could still have a report.
+//
+// That leaves no hidden cell with just one value. A floor can only fix a cell by being the most
+// that the other numbers allow, and what stops its cells from having more is one that's empty.
+pub fn can_bear(counts: Counts, hidden: Set<Spot>, floor: Floor, min_crowd: MinCrowd) -> Bool {
+  split = Split(counts, hidden, floor)
+  if is_small(floor.spare(counts, Guess {}), min_crowd) {
+    guess = split.fill_up((counts.height, counts.width), min_crowd)
+    if not fits(counts, hidden, floor, guess) or floor.spare(counts, guess) < min_crowd {
+      return false
+    }
+  }
+
+  hidden.all(spot => {
+    if counts.at(spot) >= min_crowd { return true }
+    guess = split.fill_up(split.place(spot), min_crowd)
+    wanted = if counts.at(spot) == 0 { 1 } else { min_crowd }
+    fits(counts, hidden, floor, guess) and guess.at(counts, spot) >= wanted
+  })
+}
+
+// Whether a guess agrees with all that a reader is told. The search only proposes one, so a slip
+// there could withhold too much, but never too little.
+fn fits(counts: Counts, hidden: Set<Spot>, floor: Floor, guess: Guess) -> Bool {
+  for row in 0..counts.height {
+    if guess.change_in(counts.row(row)) != 0 { return false }
+  }
+
+  for column in 0..counts.width {
+    if guess.change_in(counts.column(column)) != 0 { return false }
+  }
+
+  floor.spare(counts, guess) >= 0
+    and guess.changes.all(
+      (cell, change) => change == 0 or (hidden.has(cell) and guess.at(counts, cell) >= 0)
+    )
+}
+
+fn Guess.change_in(self, line: [Spot]) -> Int { line.sum(spot => @changes.get(spot) else 0) }
+
+// A table in which the floor is just a cell that can't go below zero, so that the usual search
+// respects it. The rest of the floor's row moves to a new last row, and a new last column lets
+// reports pass between the two:
+//
+//     floor's row    its cells   .          what the rest hold
+//     new row        .           the rest   the spare reports
+type Split { floor: Floor, counts: Counts, hidden: Set<Spot> }
+
+fn Split.new(counts: Counts, hidden: Set<Spot>, floor: Floor) -> Split {
+  Counts { height, width, .. } = counts
+  var split = Split {
+    floor,
+    counts: Counts { height: height + 1, width: width + 1, cells: Map() },
+    hidden: Set.of([(floor.row, width), (height, width)]),
+  }
+
+  for spot in hidden { split.hidden.add(split.place(spot)) }
+
+  for spot, count in counts.cells {
+    place = split.place(spot)
+    split.counts.cells[place] = count
+    if place != spot {
+      split.counts.cells.get_or_insert((floor.row, width), 0) += count
+    }
+  }
+
+  split.counts.cells[(height, width)] = floor.spare(counts, Guess {})
+  split
+}
+
+// Returns where one of the real table's cells is.
+fn Split.place(self, spot: Spot) -> Spot {
+  is_moved = spot.0 == @floor.row and not @floor.columns.has(spot.1)
+  if is_moved { (@counts.height - 1, spot.1) } else { spot }
+}
+
+// Moves reports into a place, and returns that as a guess about the real table.
+fn Split.fill_up(self, place: Spot, min_crowd: MinCrowd) -> Guess {
+  var guess = Guess {}
+  for (row, column), change in fill_up(@counts, min_crowd, @hidden, place).changes {
+    if column == @counts.width - 1 { continue }
+    real_row = if row == @counts.height - 1 { @floor.row } else { row }
+    guess.changes.get_or_insert((real_row, column), 0) += change
+  }
+
+  guess
+}

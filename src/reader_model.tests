@@ -1,0 +1,47 @@
+// A slow, plain reader, who tries every way of filling in a table's hidden cells.
+
+pub type Grid = List<List<Int>>
+
+// Returns every table that has the truth's totals, and differs from it only in these cells, which
+// are listed row by row.
+pub fn fitting_tables(truth: Grid, hidden: [(Int, Int)]) -> List<Grid> {
+  var blank = copy truth
+  for (row, column) in hidden { blank[row][column] = 0 }
+
+  var tables: List<Grid> = [blank]
+  for at, (row, column) in hidden {
+    ends_row = not hidden[at + 1..].any(spot => spot.0 == row)
+    ends_column = not hidden[at + 1..].any(spot => spot.1 == column)
+    var longer = List<Grid>()
+    for table in tables {
+      in_row = truth[row].sum() - table[row].sum()
+      in_column = truth.sum(line => line[column]) - table.sum(line => line[column])
+      for count in 0..=min(in_row, in_column) {
+        if (ends_row and count != in_row) or (ends_column and count != in_column) { continue }
+        longer.push(table)
+        longer[longer.size - 1][row][column] = count
+      }
+    }
+
+    tables = longer
+  }
+
+  tables
+}
+
+// Whether rule 3 in NOTES.md holds for a reader who learns that `spare` isn't negative, where it's
+// the size of one more group.
+pub fn keeps_rule_3(
+  truth: Grid,
+  hidden: [(Int, Int)],
+  min_crowd: Int,
+  spare: fn(Grid) -> Int,
+) -> Bool {
+  tables = fitting_tables(truth, hidden).filter(table => spare(table) >= 0)
+  (spare(truth) == 0 or tables.any(table => spare(table) >= min_crowd))
+    and hidden.all(((row, column)) => {
+      count = truth[row][column]
+      tables.any(table => table[row][column] != count)
+        and (count == 0 or tables.any(table => table[row][column] >= min_crowd))
+    })
+}
