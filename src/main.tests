@@ -83,11 +83,12 @@ test "reports become tables when their week closes" {
     end_week()
     expect ask("WEEKS") == "OK 1\n2027-W01\n"
     expect ask("GET 2027-W01") == """
-      OK 15
+      OK 16
       week: 2027-W01
       minimum crowd: 10
       reports: 23
       merged reports: 11 by app, 0 by os, 0 by device
+      mismatched reports: 0
 
       app/os  android.14  ios.18  total
       7.3             12       0     12
@@ -185,6 +186,60 @@ test "the operator chooses the minimum crowd" {
 test "a minimum crowd that would protect nobody is refused" {
   scenarios.run(main, autostart: false, () => {
     expect scenarios.run_command("{addresses.join(" ")} --min-crowd 1").exit_code == 2
+  })
+}
+
+// ## Mismatched reports
+
+test "the summary says how many reports named a pair that doesn't exist" {
+  with_server(() => {
+    send(android, 100)
+    send("crowd1 app=7.3 os=android.14 device=desktop.x64", 12)
+    end_week()
+    expect ask("GET 2027-W01") == """
+      OK 16
+      week: 2027-W01
+      minimum crowd: 10
+      reports: 112
+      merged reports: 0 by app, 0 by os, 12 by device
+      mismatched reports: 12
+
+      app/os  android.14  total
+      7.3            112    112
+      total          112    112
+      hidden: 0 reports, in 0 of 1 cells
+
+      device/os    android.14  total
+      phone.arm64         100    100
+      other                12     12
+      total               112    112
+      hidden: 0 reports, in 0 of 2 cells
+
+      """
+    expect ask("SHARE device=desktop 2027-W01 2027-W01")
+      == "OK 2\n{samples.header}2027-W01,112,0,12,0.0,10.8,\n"
+  })
+}
+
+test "an ignored datagram isn't a mismatched report" {
+  with_server(() => {
+    send(android, 100)
+    send("crowd1 app=7.3 os=linux.6 device=phone.arm64", 30)
+    send("crowd1 app=7.3.1 os=android.14 device=desktop.x64", 20)
+    end_week()
+    expect total() == 130 and ask("GET 2027-W01").contains("\nmismatched reports: 0\n")
+  })
+}
+
+test "SHARE and CUTOFF still use a week whose mismatched reports are withheld" {
+  with_server(() => {
+    send(android, 100)
+    send("crowd1 app=7.3 os=android.14 device=other", 9)
+    send("crowd1 app=7.3 os=android.14 device=desktop.x64", 3)
+    end_week()
+    expect ask("GET 2027-W01").contains("\nmismatched reports: withheld\n")
+    expect ask("SHARE device=desktop 2027-W01 2027-W01\nCUTOFF android 0 2027-W01 2027-W01")
+      == "OK 2\n{samples.header}2027-W01,112,0,12,0.0,10.8,\nOK 1\nandroid.14\n"
   })
 }
 

@@ -3,6 +3,7 @@ import unicode
 import server/store
 import ./axes { Axis }
 import ./crowd { MinCrowd, is_safe, is_small }
+import ./mismatches
 import ./report { Group }
 import ./tables { Cell, Table }
 import ./week { Week }
@@ -34,13 +35,14 @@ pub fn publish(
     result.text == top + "withheld: everything, as there were too few reports\n"
   }
 
-  // Otherwise it has their total, how many were merged, a warning if the week was full, the two
-  // tables, and nothing else.
+  // Otherwise it has their total, how many were merged, how many were mismatched, a warning if the
+  // week was full, the two tables, and nothing else.
   claim if reports >= min_crowd {
     apps = Axis(:app, groups, min_crowd)
     systems = Axis(:os, groups, min_crowd)
     devices = Table(Axis(:device, groups, min_crowd), systems, groups, min_crowd)
     merged = merged_line(apps, systems, devices.rows, min_crowd)
+    mismatched = mismatched_line(mismatches.publishable_count(groups, devices), min_crowd)
     first = table_text(Table(apps, systems, groups, min_crowd))
     second = table_text(devices)
     note = if is_full {
@@ -49,7 +51,7 @@ pub fn publish(
       ""
     }
 
-    result.text == "{top}reports: {reports}\n{merged}{note}\n{first}\n{second}"
+    result.text == "{top}reports: {reports}\n{merged}{mismatched}{note}\n{first}\n{second}"
   }
 
   heading = "week: {week.name()}\nminimum crowd: {min_crowd}\n"
@@ -63,8 +65,9 @@ pub fn publish(
   app_table = Table(app, os, groups, min_crowd)
   device_table = Table(Axis(:device, groups, min_crowd), os, groups, min_crowd)
   merged_counts = merged_line(app, os, device_table.rows, min_crowd)
+  mismatched_count = mismatched_line(mismatches.publishable_count(groups, device_table), min_crowd)
   warning = if is_full { incomplete_line } else { "" }
-  summary = "reports: {figure(total, min_crowd)}\n{merged_counts}{warning}"
+  summary = "reports: {figure(total, min_crowd)}\n{merged_counts}{mismatched_count}{warning}"
   Publication { text: "{heading}{summary}\n{table_text(app_table)}\n{table_text(device_table)}" }
 }
 
@@ -88,6 +91,18 @@ fn merged_line(app: Axis, os: Axis, device: Axis, min_crowd: MinCrowd) -> Text {
   by_os = figure(os.merged_reports, min_crowd)
   by_device = figure(device.merged_reports, min_crowd)
   "merged reports: {by_app} by app, {by_os} by os, {by_device} by device\n"
+}
+
+fn mismatched_line(count: Int?, min_crowd: MinCrowd) -> Text {
+  proved require is_safe(count else 0, min_crowd)
+  claim if count is some(reports) {
+    result == "mismatched reports: {reports}\n"
+  } else {
+    result == "mismatched reports: withheld\n"
+  }
+
+  reports = count else return "mismatched reports: withheld\n"
+  "mismatched reports: {figure(reports, min_crowd)}\n"
 }
 
 fn table_text(table: Table) -> Text {

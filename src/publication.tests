@@ -24,6 +24,7 @@ test "a week's tables have totals, and say what was withheld" {
     minimum crowd: 10
     reports: 324
     merged reports: 11 by app, 0 by os, 0 by device
+    mismatched reports: 0
 
     app/os   android.9  android.14  ios.18  total
     6.other         11           0       0     11
@@ -43,7 +44,8 @@ test "a week's tables have totals, and say what was withheld" {
 }
 
 test "a week with less than a crowd doesn't even give its total" {
-  expect publish(first_week, [group(each(1, 9), "7.3", "ios.18", "phone.arm64")], 10).text
+  device = each("phone.arm64", "desktop.x64")
+  expect publish(first_week, [group(each(1, 3, 9), "7.3", "ios.18", device)], 10).text
     == "week: 2027-W01\nminimum crowd: 10\nwithheld: everything, as there were too few reports\n"
 }
 
@@ -63,7 +65,7 @@ test "extra cover stops as soon as each small cell has room for a crowd" {
     16,
     at => group(sizes[at / 4][at % 4], "7.{at / 4}", "android.{11 + at % 4}", "phone.arm64"),
   )
-  expect published_lines(groups)[6..12] == [
+  expect published_lines(groups)[7..13] == [
     "7.0 * * * 20 32",
     "7.1 * * * 20 33",
     "7.2 * 20 * * 50",
@@ -92,7 +94,7 @@ test "a cell that everyone knows is empty isn't used as cover" {
   expect device_rows(lines)
     == ["phone.arm64 * * 51", "other * * 20", "hidden: 71 reports, in 4 of 4 cells"]
   expect lines[3] == "merged reports: 0 by app, 0 by os, 20 by device"
-  expect lines[6] == "7.3 50 21 71"
+  expect lines[7] == "7.3 50 21 71"
 }
 
 test "a small cell in other can be merged away" {
@@ -308,11 +310,14 @@ fn check_figures(groups: [Group], min_crowd: MinCrowd) {
   (by_app, by_os) = check_table(app_table, "app/os", groups, report => report.app)
   (by_device, by_os_again) = check_table(device_table, "device/os", groups, counted_device)
   expect by_os_again == by_os
+  mismatched = count_where(groups, report => is_listed_pair(report.os, report.device))
+  is_withheld = mismatched > 0 and text.contains("mismatched reports: withheld")
   expect summary == """
     week: 2027-W01
     minimum crowd: {min_crowd}
     reports: {total}
     merged reports: {by_app} by app, {by_os} by os, {by_device} by device
+    mismatched reports: {if is_withheld { "withheld" } else { "{mismatched}" }}
     """
 }
 

@@ -4,7 +4,7 @@ must not panic
 
 import ./category { family_of, other }
 
-const systems: [Str; 5] = ["android", "ios", "linux", "macos", "windows"]
+pub const systems: [Str; 5] = ["android", "ios", "linux", "macos", "windows"]
 const device_forms: [Str; 3] = ["phone", "tablet", "desktop"]
 const processors: [Str; 4] = ["arm32", "arm64", "x86", "x64"]
 
@@ -39,6 +39,9 @@ pub fn is_ruled_out(os: Str, device: Str) -> Bool {
     else => false
   }
 }
+
+// Returns whether there's any kind of device that such a system doesn't run on.
+pub fn can_mismatch(os: Str) -> Bool { device_forms.any(form => is_ruled_out(os, form)) }
 
 pub data Report { app: Text, os: Text, device: Text }
 

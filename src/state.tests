@@ -28,6 +28,7 @@ test "a saved report from a device that doesn't exist counts as other" {
   _ = state.close_week(end_of_first_week(), 10)
   expect state.closed.get(first_week) is some(tables)
     and tables.text.contains("reports: 23\nmerged reports: 0 by app, 0 by os, 11 by device\n")
+    and tables.text.contains("\nmismatched reports: 11\n")
 }
 
 test "a closed week takes no more reports" {
@@ -53,14 +54,20 @@ test "a full week still counts the reports that it knows, and leaves room for th
   expect state.count(first_week, phone, 1) and state.count(second_week, unseen, 1)
 }
 
-// Saves one report each from this many versions, has any from iPhones refused, and closes the week.
-fn closed_lines(versions: Int, iphones: Size, min_crowd: MinCrowd = 10) -> List<Text> {
+// Saves one report each from this many versions.
+fn with_versions(versions: Int) -> State {
   var state = State {}
   for number in 0..versions {
     app = "{100 + number / 1000}.{number % 1000}"
     expect state.count(first_week, Report { ..phone, app, os: "android.14" }, 1)
   }
 
+  state
+}
+
+// Saves those, has any from iPhones refused, and closes the week.
+fn closed_lines(versions: Int, iphones: Size, min_crowd: MinCrowd = 10) -> List<Text> {
+  var state = with_versions(versions)
   if iphones > 0 { expect not state.count(first_week, phone, iphones) }
   _ = state.close_week(end_of_first_week(), min_crowd)
   tables = state.closed.get(first_week) else panic("the week didn't close")
@@ -71,8 +78,25 @@ test "a full week says that it may be incomplete, whether or not it dropped any"
   set_time_limit(120s)
   lines = closed_lines(100_000, iphones: each(500, 0))
   expect lines[2] == "reports: 100000" and lines[3].starts_with("merged reports: ")
-  expect lines[4..6]
-    == ["incomplete: this week was full, so some reports may not have been counted", ""]
+  expect lines[4..7] == [
+    "mismatched reports: 0",
+    "incomplete: this week was full, so some reports may not have been counted",
+    "",
+  ]
+}
+
+// readers.tests asks CUTOFF about a week with these same reports.
+test "a dropped report isn't a mismatched one" {
+  set_time_limit(120s)
+  var state = with_versions(100_000)
+  expect not state.count(
+    first_week,
+    Report { app: "7.3", os: "android.14", device: "desktop.x64" },
+    50,
+  )
+  _ = state.close_week(end_of_first_week(), 10)
+  expect state.closed.get(first_week) is some(tables)
+    and tables.text.contains(" by device\nmismatched reports: 0\nincomplete: ")
 }
 
 test "a week with room for one more report doesn't" {

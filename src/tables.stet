@@ -174,7 +174,8 @@ fn Table.with_cover(rows: Axis, columns: Axis, groups: [Group], min_crowd: MinCr
   }
 }
 
-fn tabulate(rows: Axis, columns: Axis, groups: [Group]) -> Counts {
+// Returns the true counts, with nothing hidden.
+pub fn tabulate(rows: Axis, columns: Axis, groups: [Group]) -> Counts {
   proved require rows.categories.all_distinct(name => name),
     columns.categories.all_distinct(name => name)
   proved require every group in groups {

@@ -11,7 +11,7 @@ import tasks
 import server/rules
 import server/saved_state
 import /src/readers
-import /src/report { Report }
+import /src/report { Report, is_ruled_out }
 import /src/state { database }
 import /src/totals
 import /src/week { Week }
@@ -282,7 +282,10 @@ fn main() {
   tables = ask(port, request)
   Console.print("closed after {Clock.monotonic() - started}, with {tables.size} bytes of tables")
   check(tables.contains("\nreports: {counts.values().sum()}\n"), "the total is wrong")
-  check(tables.contains(" by device\nincomplete: "), "the week doesn't say that it was full")
+  mismatched =
+    counts.map((key, size) => if is_ruled_out(key.1.os, key.1.device) { size } else { 0 }).sum()
+  check(tables.contains(" by device\nmismatched reports: {mismatched}\n"), "mismatched is wrong")
+  check(tables.contains(": {mismatched}\nincomplete: "), "the week doesn't say that it was full")
   check(tables.contains(" of 5656 cells\n"), "the table isn't the largest that there can be")
 
   // A session holds the saved text, the reply that's made from it, and up to 64 KB of earlier ones.
