@@ -1,4 +1,5 @@
 import random
+import ./reader_model
 import ./report { Report }
 
 const first_week = Week { year: 2027, number: 1 }
@@ -311,6 +312,8 @@ fn check_figures(groups: [Group], min_crowd: MinCrowd) {
   (by_device, by_os_again) = check_table(device_table, "device/os", groups, counted_device)
   expect by_os_again == by_os
   mismatched = count_where(groups, report => is_listed_pair(report.os, report.device))
+
+  // When it may be withheld is tested below, on weeks that are small enough for that.
   is_withheld = mismatched > 0 and text.contains("mismatched reports: withheld")
   expect summary == """
     week: 2027-W01
@@ -383,5 +386,59 @@ test "knowing which pairs don't exist doesn't let subtraction find a small group
     for column in 1..=width {
       if is_listed_pair(words[0][column], line[0]) { expect line[column] == "0" }
     }
+  }
+}
+
+// ## A reader who's told how many reports were mismatched
+
+// Makes a week that's small enough for every table to be tried, with a minimum crowd of 3.
+fn tiny_week(seed: Int) -> List<Group> {
+  var rng = random.new(seed), groups: List<Group> = [group(3, "7.3", "android.14", "phone.arm64")]
+  systems = ["android.14", "android.14", "linux.6", "linux.6", "windows.11", "other"]
+  devices = ["phone.arm64", "tablet.arm64", "desktop.x64", "other"]
+  for _ in 0..rng.below(12) {
+    groups.push(group(1 + rng.below(4), "7.3", systems[rng.below(6)], devices[rng.below(4)]))
+  }
+
+  groups
+}
+
+// What the line should say beside this device table, by the rules in NOTES.md.
+fn mismatched_by_hand(table: Str, groups: [Group], min_crowd: MinCrowd) -> Text {
+  mismatched = count_where(groups, report => is_listed_pair(report.os, report.device))
+  if mismatched == 0 { return "0" }
+  if mismatched < min_crowd { return "withheld" }
+
+  words = table.lines().map(line => line.words().map(word => "{word}"))
+  columns = copy words[0][1..words[0].size - 1]
+  rows = words[1..words.size - 2].map(line => line[0])
+  truth = rows.map(row => columns.map(column => count_where(groups, report => {
+    label_for(counted_device(report), rows) == row and label_for(report.os, columns) == column
+  })))
+
+  hidden = List
+    .filled_by(rows.size * columns.size, at => (at / columns.size, at % columns.size))
+    .filter(((row, column)) => words[row + 1][column + 1] == "*")
+
+  // They're all in the last row, where a reader would look for these systems.
+  places = Set.of(
+    (columns + ["android.other", "ios.other", "macos.other", "windows.other"])
+      .filter(os => is_listed_pair(os, "phone") or is_listed_pair(os, "desktop"))
+      .map(os => columns.find(label_for(os, columns)))
+  ).filter_map(place => place)
+  is_safe = reader_model.keeps_rule_3(
+    truth,
+    hidden,
+    min_crowd,
+    guess => places.sum(column => guess[rows.size - 1][column]) - mismatched,
+  )
+  if is_safe { "{mismatched}" } else { "withheld" }
+}
+
+test "the count of mismatched reports is withheld just where it would break a rule" (seed: Int) {
+  for offset in 0..20 {
+    groups = tiny_week(seed +% offset)
+    parts = publish(first_week, groups, 3).text.split_text("\n\n").list()
+    expect parts[0].lines()[4] == "mismatched reports: {mismatched_by_hand(parts[2], groups, 3)}"
   }
 }
