@@ -1,0 +1,2 @@
+
+288965406 2002 7 2 1255
