@@ -7,6 +7,8 @@ pub data Floor { row: Int, columns: List<Int>, reports: Int }
 
 // Returns how many reports the floor's cells have beyond it, which a reader may get by subtracting.
 fn Floor.spare(self, counts: Counts, guess: Guess) -> Int {
+  claim result == @spare_with(counts, guess.changes)
+
   @columns.sum(column => guess.at(counts, (@row, column))) - @reports
 }
 
@@ -16,6 +18,12 @@ fn Floor.spare(self, counts: Counts, guess: Guess) -> Int {
 // That leaves no hidden cell with just one value. A floor can only fix a cell by being the most
 // that the other numbers allow, and what stops its cells from having more is one that's empty.
 pub fn can_bear(counts: Counts, hidden: Set<Spot>, floor: Floor, min_crowd: MinCrowd) -> Bool {
+  proved require 0 <= floor.row < counts.height and every spot in hidden { counts.is_inside(spot) }
+  claim if result { floor.leaves_room(counts, hidden, min_crowd) }
+
+  // With nothing hidden, only the spare reports can stand in its way.
+  claim if hidden.is_empty() and is_safe(floor.spare_in(counts), min_crowd) { result }
+
   split = Split(counts, hidden, floor)
   if is_small(floor.spare(counts, Guess {}), min_crowd) {
     guess = split.fill_up((counts.height, counts.width), min_crowd)
@@ -35,6 +43,8 @@ pub fn can_bear(counts: Counts, hidden: Set<Spot>, floor: Floor, min_crowd: MinC
 // Whether a guess agrees with all that a reader is told. The search only proposes one, so a slip
 // there could withhold too much, but never too little.
 fn fits(counts: Counts, hidden: Set<Spot>, floor: Floor, guess: Guess) -> Bool {
+  claim if result { floor.allows(counts, hidden, guess.changes) }
+
   for row in 0..counts.height {
     if guess.change_in(counts.row(row)) != 0 { return false }
   }
@@ -49,7 +59,11 @@ fn fits(counts: Counts, hidden: Set<Spot>, floor: Floor, guess: Guess) -> Bool {
     )
 }
 
-fn Guess.change_in(self, line: [Spot]) -> Int { line.sum(spot => @changes.get(spot) else 0) }
+fn Guess.change_in(self, line: [Spot]) -> Int {
+  claim result == change_along(@changes, line)
+
+  line.sum(spot => @changes.get(spot) else 0)
+}
 
 // A table in which the floor is just a cell that can't go below zero, so that the usual search
 // respects it. The rest of the floor's row moves to a new last row, and a new last column lets
@@ -60,6 +74,8 @@ fn Guess.change_in(self, line: [Spot]) -> Int { line.sum(spot => @changes.get(sp
 type Split { floor: Floor, counts: Counts, hidden: Set<Spot> }
 
 fn Split.new(counts: Counts, hidden: Set<Spot>, floor: Floor) -> Split {
+  claim result.counts.height == counts.height + 1 and result.counts.width == counts.width + 1
+
   Counts { height, width, .. } = counts
   var split = Split {
     floor,
@@ -89,6 +105,8 @@ fn Split.place(self, spot: Spot) -> Spot {
 
 // Moves reports into a place, and returns that as a guess about the real table.
 fn Split.fill_up(self, place: Spot, min_crowd: MinCrowd) -> Guess {
+  proved require @counts.is_inside(place)
+
   var guess = Guess {}
   for (row, column), change in fill_up(@counts, min_crowd, @hidden, place).changes {
     if column == @counts.width - 1 { continue }
@@ -97,4 +115,37 @@ fn Split.fill_up(self, place: Spot, min_crowd: MinCrowd) -> Guess {
   }
 
   guess
+}
+
+// ## Terms for claims
+
+pub spec fn Floor.spare_in(self, counts: Counts) -> Int {
+  @columns.sum(column => counts.true_count((@row, column))) - @reports
+}
+
+spec fn Floor.spare_with(self, counts: Counts, changes: Map<Spot, Int>) -> Int {
+  @columns.sum(column => counts.true_count((@row, column)) + change_at(changes, (@row, column)))
+    - @reports
+}
+
+// Whether the changed table has the same totals, shows the same cells, and reaches the floor.
+spec fn Floor.allows(self, counts: Counts, hidden: Set<Spot>, changes: Map<Spot, Int>) -> Bool {
+  keeps_totals(changes, counts)
+    and is_out_of_sight(changes, counts, hidden)
+    and @spare_with(counts, changes) >= 0
+}
+
+// Whether a reader who knows the floor can't rule out a crowd in any small group, or a report in
+// any hidden cell.
+pub spec fn Floor.leaves_room(self, counts: Counts, hidden: Set<Spot>, min_crowd: Int) -> Bool {
+  (not (0 < @spare_in(counts) < min_crowd) or any changes: Map<Spot, Int> {
+    @allows(counts, hidden, changes) and @spare_with(counts, changes) >= min_crowd
+  })
+    and every spot in hidden {
+      count = counts.true_count(spot)
+      count >= min_crowd or any changes: Map<Spot, Int> {
+        @allows(counts, hidden, changes)
+          and count + change_at(changes, spot) >= if count == 0 { 1 } else { min_crowd }
+      }
+    }
 }

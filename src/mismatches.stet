@@ -3,29 +3,64 @@
 // They're all in the device table's row for "other", and in the columns of certain systems. So a
 // reader can subtract their number from those cells, or use it to narrow down the hidden ones.
 import ./category { Category, other }
-import ./crowd { is_small }
+import ./crowd { is_safe, is_small }
 import ./hiding { Floor, Spot }
-import ./report { Group, can_mismatch, is_ruled_out }
+import ./report { Group, can_mismatch, is_impossible, is_ruled_out }
 import ./tables { Table }
 
 // Returns none if the number would give away a small group beside this device table.
 pub fn publishable_count(groups: [Group], table: Table) -> Int? {
-  mismatched = groups.sum(group => if is_ruled_out(group.report.os, group.report.device) {
+  proved require table.rows.divides(groups, table.min_crowd)
+  proved require table.columns.divides(groups, table.min_crowd)
+
+  // A number is the true count, and isn't a small group. Zero is always given.
+  spec truth = groups.sum(group => if is_impossible(group.report.os, group.report.device) {
     group.size
   } else {
     0
   })
 
+  claim if result is some(number) { number == truth and is_safe(number, table.min_crowd) }
+  claim if truth == 0 { result == 0 }
+
+  // Nor does it help a reader to find one in the table.
+  claim if result is some(number) and number > 0 {
+    floor(table, number).leaves_room(
+      tables.tabulate(table.rows, table.columns, groups),
+      hidden_spots(table),
+      table.min_crowd,
+    )
+  }
+
+  // If the table hides nothing, it's given unless it or what it leaves over is a small group.
+  claim if result is none and truth >= table.min_crowd and hidden_spots(table).is_empty() {
+    counts = tables.tabulate(table.rows, table.columns, groups)
+    not is_safe(floor(table, count(groups)).spare_in(counts), table.min_crowd)
+  }
+
+  mismatched = count(groups)
   if mismatched == 0 { return 0 }
   if is_small(mismatched, table.min_crowd) { return none }
 
   counts = tables.tabulate(table.rows, table.columns, groups)
-  is_safe = hiding.can_bear(counts, hidden_spots(table), floor(table, mismatched), table.min_crowd)
-  if is_safe { mismatched } else { none }
+  has_room = hiding.can_bear(counts, hidden_spots(table), floor(table, mismatched), table.min_crowd)
+  if has_room { mismatched } else { none }
+}
+
+fn count(groups: [Group]) -> Int {
+  groups.sum(group => if is_ruled_out(group.report.os, group.report.device) {
+    group.size
+  } else {
+    0
+  })
 }
 
 // Returns what the number tells a reader about the table's cells.
 fn floor(table: Table, mismatched: Int) -> Floor {
+  claim 0 <= result.row < table.rows.categories.size
+    and table.rows.categories[result.row] == "other"
+  claim result.reports == mismatched
+
   labels = table.columns.categories
   Floor {
     row: table.rows.categories.find(other) else panic("mismatched reports count as other"),
@@ -42,12 +77,26 @@ fn could_have_any(label: Str, labels: [Category]) -> Bool {
 }
 
 fn hidden_spots(table: Table) -> Set<Spot> {
+  claim every spot: Spot { result.has(spot) == is_hidden(table, spot) }
+
   var spots = Set<Spot>()
   for row, line in table.cells {
     for column, cell in line {
+      invariant every spot: Spot {
+        spots.has(spot) == (spot < (row, column) and is_hidden(table, spot))
+      }
+
       if cell is none { spots.add((row, column)) }
     }
   }
 
   spots
+}
+
+// ## Terms for claims
+
+spec fn is_hidden(table: Table, spot: Spot) -> Bool {
+  0 <= spot.0 < table.cells.size
+    and 0 <= spot.1 < table.cells[spot.0].size
+    and table.cells[spot.0][spot.1] is none
 }
