@@ -47,6 +47,7 @@ The server closes the connection after `ERR bad-request`, and after `ERR busy` i
     minimum crowd: 10
     reports: 324
     merged reports: 11 by app, 0 by os, 0 by device
+    mismatched reports: 0
 
     app/os   android.9  android.14  ios.18  total
     6.other         11           0       0     11
@@ -66,11 +67,18 @@ The server closes the connection after `ERR bad-request`, and after `ERR busy` i
 
 The cell for a pair that doesn't exist always shows `0`, so it's never cover for a small one. Where no cover is found without those cells, the smallest device category that can join `other` does, until there is some. `merged reports` counts those too.
 
-A week holds 100,000 different reports, and then drops new kinds. One that's full when it closes has this line after `merged reports`, unless it's withheld:
+`mismatched reports` is how many of the week's counted reports named a pair that doesn't exist. It goes by what the app sent, however that's merged, so `os=ios.other` with `device=desktop.other` is mismatched, and a value that is just `other` never is. They're all in device `other`. So if that grows and this number grows with it, a release may be misreading its device.
+
+If there were none, it says `0`. It says `mismatched reports: withheld` if there were some, and their number would give away a small group:
+- It's less than a crowd.
+- Subtracting it from device `other` would leave a small group, as 12 of 15 would. Columns that can't have a mismatched report, such as Linux's, are left out of that first.
+- It would show that a small hidden cell can't be a crowd, or leave a hidden cell with only one value.
+
+A week holds 100,000 different reports, and then drops new kinds. One that's full when it closes has this line after `mismatched reports`, unless it's withheld:
 
     incomplete: this week was full, so some reports may not have been counted
 
-A closed week never changes, so it keeps the protection that it was closed with. One that an earlier version closed may use a pair that doesn't exist as cover, or be full without saying so.
+A closed week never changes, so it keeps the protection that it was closed with. One that an earlier version closed may have no `mismatched reports` line, use a pair that doesn't exist as cover, or be full without saying so. `SHARE` and `CUTOFF` take it as complete unless it says otherwise.
 
 ## Deciding what to support
 Can we require Android 10, if we could bear to lose 8% of reports? First ask how many come from anything older:
@@ -131,6 +139,11 @@ A large `other` can make it say `none`, since all of those reports could be from
 - The cell for a pair that doesn't exist shows `0`. So all of that holds for a reader who knows the pairs.
 - Merging always makes crowds, and hiding finds its cells, at the latest once every device is merged. Both come to an end, so neither can leave a week unpublished.
 
+**Of the `mismatched reports` line:**
+- A number there is the true count, and is zero or a crowd. A week with none says `0`, unless everything is withheld.
+- A number above zero is only given if a check finds, for each small cell of the device table, a table with a crowd there that fits the number, the totals and the cells that are shown. Likewise for what the number leaves of `other`, if that's small, and for one report in each hidden cell that's empty. That's checked on every call. Which columns a mismatched report could be in is only tested.
+- If the device table hides nothing, the number is given unless it, or what it leaves of those columns, is a small group.
+
 **Of how much is withheld:**
 - Nothing in a table is hidden unless one of its cells is small.
 - A finished table has at most four hidden cells for each small one, four for each row or column that has several cells below a crowd which add up to a small group, and four for each report that a small cell lacks.
@@ -173,6 +186,8 @@ Each count of reports is tested once more as it's written out, though that's pro
 - Which families are listed, which category joins `other`, and the order of rows and columns.
 - That devices join `other` one category at a time, and stop as soon as there's cover.
 - That the search for room for a crowd finds it wherever there is some. What it finds is checked on every call, so a wrong answer could only hide or merge more.
+- That the number of mismatched reports leaves no hidden crowd with only one value, and that beside hidden cells it's withheld only where it has to be. Both are compared with trying every table, in small weeks.
+- That data from the version before that line opens, with its closed weeks unchanged.
 - That `WEEKS` lists every closed week.
 - Reading totals back from a week's text, including one that the first version closed, and writing out `SHARE`'s lines. That the totals add up to the week's reports is checked on every call.
 - That a flood of `SHARE` and `CUTOFF`, from 2,000 readers over 53 of the largest weeks, loses no reports and cuts off nobody.
@@ -185,5 +200,6 @@ Each count of reports is tested once more as it's written out, though that's pro
 - Outside knowledge other than the pairs above. A reader who can guess a hidden cell, such as that no x86 phone runs iOS or that `other` is all desktops, or who compares similar weeks, may work out others exactly.
 - Estimates. The totals put bounds on a hidden cell, and knowing how cells and merges are chosen narrows them, since that's never random. That can leave just one value, rarely with a minimum crowd of 10, and often with 2.
 - Knowing that a week was small. One that's withheld had at least one report, since an empty week isn't published.
+- Knowing that some reports were mismatched. `withheld` on that line means at least one, and that the number would have given away a small group. That's an estimate like those above: if `other` has just 10, then 1 to 9 were mismatched, and so at most 9 are on Linux.
 - A wrong clock. If it jumps ahead, the open week is published early and the rest of its reports are dropped.
 - The network. Reports aren't encrypted, and those who carry them can see who sent them.
