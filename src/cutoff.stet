@@ -140,6 +140,7 @@ spec fn is_bearable(
   }
 }
 
+// This is why the search can halve the candidates: none that's newer than a failure can pass.
 proof fn older_is_bearable_too(
   software: Software,
   older: Value,
