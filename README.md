@@ -134,21 +134,25 @@ A large `other` can make it say `none`, since all of those reports could be from
 - Each cell that's shown, each total, and the `reports` and `merged reports` lines are those reports added up, with the device of a pair that doesn't exist counted as `other`. The `hidden` line agrees with the table above it.
 - Every count of reports is zero or a crowd, including the totals and the notes.
 - No row or column has exactly one hidden cell, and its total less the cells that are shown is zero or a crowd.
-- Each hidden cell is a corner of a hidden rectangle with reports at both ends of a diagonal, so other counts would give the same totals.
-- For each small cell, some table with a crowd there has the same totals and shows the same cells. So no adding and subtracting of a table's rows and columns shows that a cell, or a group of cells, is small.
+- The totals never fix a hidden cell's count. Cells are hidden four at a time, at the corners of a rectangle, where other counts would give the same totals.
+- Each small cell has room for a crowd: some table with a crowd there has the same totals and shows the same cells. So no adding and subtracting of a table's rows and columns shows that a cell, or a group of cells, is small.
 - The cell for a pair that doesn't exist shows `0`. So all of that holds for a reader who knows the pairs.
-- Merging always makes crowds, and hiding finds its cells, at the latest once every device is merged. Both come to an end, so neither can leave a week unpublished.
+- Merging and hiding never give up or go on for ever. At worst, every device is merged into `other`.
 
 **Of the `mismatched reports` line:**
 - A number there is the true count, and is zero or a crowd. A week with none says `0`, unless everything is withheld.
-- A number above zero is only given if a check finds, for each small cell of the device table, a table with a crowd there that fits the number, the totals and the cells that are shown. Likewise for what the number leaves of `other`, if that's small, and for one report in each hidden cell that's empty. That's checked on every call. Which columns a mismatched report could be in is only tested.
-- If the device table hides nothing, the number is given unless it, or what it leaves of those columns, is a small group.
+- A number above zero is checked against the device table every time, before it's given. Each small cell must still have room for a crowd, and each hidden cell that's empty must have room for a report.
+- The same check covers the rest of device `other`, once the number is subtracted: if that's small, it must have room for a crowd. Only the columns that could have a mismatched report count toward that rest. Picking those columns is only tested.
+- If the device table hides nothing, the number is given unless it, or that rest, is a small group.
 
 **Of how much is withheld:**
 - Nothing in a table is hidden unless one of its cells is small.
-- A finished table has at most four hidden cells for each small one, four for each row or column that has several cells below a crowd which add up to a small group, and four for each report that a small cell lacks.
-- The first two allowances are for the rectangles that cover the rows and columns one at a time. Each is for a small cell, or for the smallest cell that's still shown and has a rectangle, in a row or a column whose hidden cells add up to a small group. It's the cheapest one for that cell among the pairs that exist: the fewest empty cells, then the fewest cells lost, then the fewest reports.
-- Every other hidden cell is a corner of a rectangle that was added for a small cell in which a search still found no room for a crowd. So nothing is added once they all have room. Each is the cheapest that can bring that cell more reports, and it gets at most one for each report that it lacks.
+- Hiding first covers each small cell, and each row or column whose hidden cells add up to a small group. After that, it only adds a rectangle for a small cell in which its search finds no room for a crowd.
+- Each rectangle is the cheapest that will do for its cell: the fewest empty cells, then the fewest cells lost, then the fewest reports. To cover a row or a column, it starts from the smallest cell that has reports and can still be hidden.
+- A table has at most four hidden cells for each of these:
+  - a small cell
+  - a report that a small cell lacks to be a crowd
+  - a row or a column with several cells below a crowd, which add up to a small group
 - Of an attribute's values that are crowds, at most one is merged, unless there are more than 50. Only devices are merged beyond that, and only if hiding found no cover.
 
 **Of replies:**
@@ -162,16 +166,19 @@ A large `other` can make it say `none`, since all of those reports could be from
 - `CUTOFF` gives the first answer in its list that applies. Requiring the version that it names never loses more than PERCENT of the counted reports, in any week that it used.
 
 **Of counting:**
-- A datagram adds at most its own report to the batch that's waiting. Saving a batch adds each of its groups exactly once, or not at all if that week is closed or full.
+- Reports wait in a batch until they're saved. A datagram adds at most its own report to the batch.
+- Saving a batch counts each of its reports at most once, and only leaves one out if its week is closed or full.
 - A batch drops a report only if it already has 100,000 different ones for that same week. Counting more reports never stops a week from being full.
 - A batch is kept for another try only if the store says that it wasn't saved.
 
 **Of every change to the saved data,** and checked again as it's made:
 - A closed week is never changed or removed.
 - A week is closed only once the server's clock is in a later one.
-- The stored tables hold no raw counts for a closed week.
+- A closed week's reports are removed. That they're also erased from the files is only tested, and a backup keeps them.
 
 ### Where the proofs stop
+- What they say of hidden cells is for a reader who goes by the published numbers and the pairs. One who also reasons from `mismatched reports: withheld`, or from how cells are chosen, can sometimes tell that a cell is small. See "What it doesn't protect against".
+- They don't rule out a panic while a week closes. "Checked as it runs" says what would happen then.
 - They reach the words on each line of a table. Lining those up is a library's job, and is only tested.
 - They start from a parsed report or request, the week that a moment is in, and the minimum crowd that's passed in. Working those out is only tested.
 - They don't say that the fewest possible cells are hidden. In a table with many small cells, the limit on their number can be more than it has.
