@@ -39,9 +39,8 @@ fn serve(options: Options) {
   if not has_listened { tasks.quit(1) }
 }
 
-// The exit code is 2 for a bad option, 3 if the data is in use, 4 if it's damaged, and 1 for any
-// other failure.
-fn main() {
+// It's apart from main so that test/floods.stet can run it with another clock and disk.
+pub fn run() {
   system.private_file_modes()
   options = cli.read<Options>("crowd-guard")
   folder: Path = options.data?.path() else "data"
@@ -49,3 +48,7 @@ fn main() {
     database.upkeep().run(() => serve(options))
   }
 }
+
+// The exit code is 2 for a bad option, 3 if the data is in use, 4 if it's damaged, and 1 for any
+// other failure.
+fn main() { run() }
