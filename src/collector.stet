@@ -6,7 +6,7 @@ import tasks
 import server/rules
 import ./crowd { MinCrowd }
 import ./report { Report }
-import ./state { database }
+import ./state { State, database }
 import ./week { Week }
 
 // Reports are saved in batches, since no sender waits to hear of it. A crash loses the last batch.
@@ -26,7 +26,7 @@ type Batch {
     (@groups.get(week) else 0) == @counts.keys().count(key => key.0 == week)
   }
 
-fn Batch.add(edit self, datagram: [u8], now: Moment) {
+fn Batch.add(edit self, datagram: [u8], now: Moment, saved: State) {
   // A datagram adds at most one report, which is the one that it holds, in the week that it came.
   claim every key: (Week, Report) {
     was = (old @counts).get(key) else 0
@@ -37,6 +37,12 @@ fn Batch.add(edit self, datagram: [u8], now: Moment) {
   // It's only dropped if the batch has enough to fill that very week, which will then say so.
   claim @overflowed == old @overflowed
     or (old @counts).keys().count(key => key.0 == Week.at(now)) >= state.max_groups
+
+  // A kind that the week already holds is never dropped, whether that's saved or still waiting.
+  claim if report.parse(datagram) is some(sent) {
+    key = (Week.at(now), sent)
+    if saved.holds(key) or (old @counts).has(key) { @overflowed == old @overflowed }
+  }
 
   parsed = report.parse(datagram) else {
     @malformed += 1
@@ -73,7 +79,7 @@ fn receive(socket: net.Socket, edit batch: Batch) {
   loop {
     var datagram = List<u8>()
     match Udp.receive(socket, edit datagram, max_datagram_size) {
-      :ok(_, _) => batch.add(datagram, Clock.now())
+      :ok(_, _) => batch.add(datagram, Clock.now(), database.state())
       :timed_out | :canceled => return
       :refused | :closed | :malformed => {
         Log.line("the socket for reports has failed")

@@ -17,6 +17,8 @@ pub type State {
   pub readonly closed: ClosedWeeks = store.Table(),
 }
 
+pub fn State.new() -> State { State {} }
+
 pub State is store.Tables
 
 pub const database = saved_state.Database<State>.new()
@@ -43,6 +45,12 @@ pub State is saved_state.Stored {
     proved require kept_reports_are_gone
   }
 }
+
+// Returns whether an open week has counted that report before.
+pub fn State.holds(self, key: (Week, Report)) -> Bool { @open.has(key) }
+
+// Returns how many different reports an open week has.
+pub fn State.kinds(self, week: Week) -> Int { @open.count_under(week) }
 
 // Returns false, and counts nothing, if the week has no room for another group, or has closed. It
 // can only have closed if the clock was set back.
