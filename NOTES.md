@@ -17,13 +17,14 @@
 11. Requiring the version that `CUTOFF` names never loses more than PERCENT of the counted reports, in any week that it used.
 12. `SHARE` and `CUTOFF` tell a reader nothing that `WEEKS` and `GET` don't, and nothing more is kept about a closed week than its text shows.
 13. A number on the `mismatched reports` line is the true count of that week's counted reports that named a pair that doesn't exist.
+14. A full week drops only new kinds.
 
 ## Other rules
 - A report belongs to the week in which it arrives, by the server's clock. If the clock is set back into a closed week, reports are dropped and that's logged.
 - A week is published with the minimum crowd that's set when it closes. One that ended while the server was off closes at the next start.
 - Reports are saved every five seconds and at shutdown, so a crash loses the last few. If the disk refuses them they're tried again, and the week waits. If it's unclear whether they were saved, they aren't tried again.
 - If a crash or the disk stops a closed week's reports from being erased, that's tried again every five seconds, and at each start.
-- A week holds 100,000 different reports, each any number of times. After that, new kinds are dropped and that's logged. Reports are told apart as they were sent, so two that both count as device `other` may still be different.
+- A week holds the first 100,000 different reports to arrive, each any number of times, however the saves fall. After that, new kinds are dropped and that's logged. Reports are told apart as they were sent, so two that both count as device `other` may still be different.
 - Reports that are lost to a crash or a wrong clock don't make a week say that it's incomplete.
 - An attribute lists at most its 50 largest values and 50 largest families. The rest are merged as rare ones are.
 - If `other` would be a small group, the smallest category that can join it does. So every total is published.

@@ -17,14 +17,21 @@ const max_datagram_size = 512
 // What has arrived since the last save.
 type Batch {
   counts: Map<(Week, Report), Size> = Map(),
-  // How many different reports each week has. A batch may span the end of one.
-  groups: Map<Week, Size> = Map(),
+  // How many different reports each of those weeks has, including the ones that are saved.
+  kinds: Map<Week, Int> = Map(),
   malformed: Size = 0,
   overflowed: Size = 0,
 }
-  claim every week: Week {
-    (@groups.get(week) else 0) == @counts.keys().count(key => key.0 == week)
+
+spec fn Batch.all_kinds(self, saved: State, week: Week) -> Int {
+  saved.kinds(week) + @counts.keys().count(key => key.0 == week and not saved.holds(key))
+}
+
+spec fn Batch.agrees_with(self, saved: State) -> Bool {
+  every week: Week {
+    (@kinds.get(week) else saved.kinds(week)) == @all_kinds(saved, week)
   }
+}
 
 fn Batch.add(edit self, datagram: [u8], now: Moment, saved: State) {
   // A datagram adds at most one report, which is the one that it holds, in the week that it came.
@@ -34,9 +41,11 @@ fn Batch.add(edit self, datagram: [u8], now: Moment, saved: State) {
     (@counts.get(key) else 0) == was + Int(is_its_own and @overflowed == old @overflowed)
   }
 
-  // It's only dropped if the batch has enough to fill that very week, which will then say so.
-  claim @overflowed == old @overflowed
-    or (old @counts).keys().count(key => key.0 == Week.at(now)) >= state.max_groups
+  // It's only dropped if that very week is full, which it will then say.
+  claim if (old self).agrees_with(saved) {
+    @agrees_with(saved)
+      and (@overflowed == old @overflowed or @all_kinds(saved, Week.at(now)) >= state.max_groups)
+  }
 
   // A kind that the week already holds is never dropped, whether that's saved or still waiting.
   claim if report.parse(datagram) is some(sent) {
@@ -52,9 +61,11 @@ fn Batch.add(edit self, datagram: [u8], now: Moment, saved: State) {
   week = Week.at(now)
   if edit @counts.get((week, parsed)) is some(count) {
     count += 1
-  } else if (@groups.get(week) else 0) < state.max_groups {
+  } else if saved.holds((week, parsed)) {
     @counts[(week, parsed)] = 1
-    @groups.get_or_insert(week, 0) += 1
+  } else if @kinds.get_or_insert(week, saved.kinds(week)) < state.max_groups {
+    @counts[(week, parsed)] = 1
+    @kinds[week] += 1
   } else {
     @overflowed += 1
   }
