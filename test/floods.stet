@@ -1,7 +1,7 @@
 // Floods the server within the memory that README.md asks for.
 //
-// The built program's clock can't be moved. So this starts a copy of itself,
-// which runs the real main with real sockets, files and memory, and lets the test move it.
+// The built program's clock can't be moved, nor its disk filled. So this starts a copy of itself,
+// which runs the real main with real sockets, files and memory, and lets the test do both.
 //
 // It runs in an empty folder, with a free port in PORT.
 import exec
@@ -11,24 +11,19 @@ import settings
 import system
 import tasks
 import unix
+import server/rules
+import server/saved_state
 import /src/main as program
+import /src/report { Report }
+import /src/state { database }
+import /src/week { Week }
 
 // Noon on Thursday of 2027-W01.
 const start_time = Moment.from_seconds(1_799_323_200)
 
-fn server_log() -> Text {
-  io.read("log").utf8_lossy() catch _ { panic("there's no log") }
-}
-
-fn check(holds: Bool, what: Literal) {
-  if holds { return }
-  Console.print(server_log())
-  panic(what)
-}
-
 // ## The server's side
 
-// The test steers it by the size of a file, which can be read without waiting.
+// The test steers it by the sizes of two files, which can be read without waiting.
 fn size_of(file: io.File) -> Int {
   :ok(size) = Disk.size(file.handle) else panic("a file that steers the server can't be read")
   size
@@ -42,49 +37,111 @@ MovedClock is Clock {
   fn now(self) -> Moment { Clock.now() + @offset + 24h * 7 * size_of(@ended_weeks) }
 }
 
-fn serve() {
-  clock = MovedClock { offset: start_time - Clock.now(), ended_weeks: io.open("ended_weeks") }
-  with Clock = clock { program.run() }
+type FillingDisk { filler: io.File }
+
+FillingDisk is Disk {
+  forward open, open_like, open_to_change, open_above, save_target, draft, draft_in_turn, draft_like
+  forward create_to_replace, publish, copy_range, read_at, read_at_yielding, sync, sync_yielding
+  forward resize, reserve, truncate_and_reopen, size, stat_file, lock, is_locked, sync_parent
+  forward unlink, keep_open, free_space, close, real_path
+
+  fn write_at(self, file: system.OpenFile, at: Int, data: [u8]) -> Disk.write_at {
+    if size_of(@filler) > 0 { :failed(:full) } else { Disk.write_at(file, at, data) }
+  }
+}
+
+fn serve(name: Str) {
+  ended_weeks = io.open("./{name}/ended_weeks")
+  clock = MovedClock { offset: start_time - Clock.now(), ended_weeks }
+
+  // allow(bypassed-provider): files can still be removed from a full disk.
+  with Disk = FillingDisk { filler: io.open("./{name}/filler") }, Clock = clock { program.run() }
 }
 
 // ## The test's side
 
-type Server { process: exec.Child, port: net.Port, ended_weeks: io.File }
+// Several run side by side. Each has its own loopback address and folder, which go by its number.
+type Server { number: Int, process: exec.Child, ended_weeks: io.File, filler: io.File }
 
-fn Server.start(port: net.Port, memory: Setting) -> Server {
-  ended_weeks = io.open_to_write("ended_weeks")
-  :ok(script) = unix.Process.program_path() else panic("the script can't find itself")
-  address = "127.0.0.1:{port}"
-  command = exec.any_program(script, ["--reports", address, "--readers", address])
-  limit = exec.EnvVar { name: "STET_MEMORY", value: memory }
-  options = exec.Start { output: :pipe, error: :file("log", :truncate), settings: [limit] }
-  :started(process) = exec.start(command, options) else panic("the server didn't start")
-  check(Exec.stream(process, :output)?.next() is not none, "the server didn't start")
-  Server { process, port, ended_weeks }
+fn port() -> net.Port {
+  (settings.port("PORT") catch _ { none }) else panic("PORT isn't set")
 }
 
-// Stops it, and leaves the folder ready for a new one.
+fn Server.host(self) -> net.Host { net.any_host("127.0.0.{@number}") }
+
+fn Server.start(number: Int, memory: Setting, closed_weeks: Int = 0) -> Server {
+  io.make_folders("./{number}")
+  close_large_weeks("./{number}/data", closed_weeks)
+  ended_weeks = io.open_to_write("./{number}/ended_weeks")
+  filler = io.open_to_write("./{number}/filler")
+
+  :ok(script) = unix.Process.program_path() else panic("the script can't find itself")
+  address = "127.0.0.{number}:{port()}"
+  arguments: List<Text> = ["--reports", address, "--readers", address, "--data", "{number}/data"]
+  command = exec.any_program(script, arguments)
+  limit = exec.EnvVar { name: "STET_MEMORY", value: memory }
+  options = exec.Start {
+    output: :pipe,
+    error: :file("./{number}/log", :truncate),
+    settings: [limit],
+  }
+
+  :started(process) = exec.start(command, options) else panic("the server didn't start")
+  server = Server { number, process, ended_weeks, filler }
+  server.check(Exec.stream(server.process, :output)?.next() is not none, "the server didn't start")
+  server
+}
+
+// Closes that many weeks before 2027-W01, with about 64 KB of text in each.
+fn close_large_weeks(folder: Path, weeks: Int) {
+  with saved_state.Store = database.open_in(folder) {
+    for at in 0..weeks {
+      week = Week.at(start_time - 24h * 7 * (weeks - at))
+      var counts = Map<(Week, Report), Size>()
+      for row in 0..94 {
+        app = "{900 + row / 2}.{["1", "other"][row % 2]}"
+        counts[(week, Report { app, os: "android.{100 + row % 50}", device: "other" })] = 10
+      }
+
+      _ = database.change(rules.no_caller(), (draft, _) => draft.count_all(counts))
+      _ = database.change(rules.no_caller(), (draft, tx) => draft.close_week(tx.now, 10))
+    }
+
+    database.close()
+  }
+}
+
+fn Server.log(self) -> Text {
+  io.read("./{@number}/log").utf8_lossy() catch _ { panic("there's no log") }
+}
+
+fn Server.check(self, holds: Bool, what: Literal) {
+  if holds { return }
+  Console.print("The log of server {@number}:\n{@log()}")
+  panic(what)
+}
+
 fn Server.stop(self) {
-  check(exec.stop(@process, :term, 20s) is :exited(0), "the server didn't stop cleanly")
-  io.remove_tree("data")
-  @ended_weeks.resize(0)
+  @check(exec.stop(@process, :term, 20s) is :exited(0), "the server didn't stop cleanly")
 }
 
 fn Server.end_week(self) { @ended_weeks.resize(@ended_weeks.size() + 1) }
 
+fn Server.set_disk_full(self, is_full: Bool) { @filler.resize(Int(is_full)) }
+
 fn Server.wait_until(self, is_done: fn() -> Bool, failure: Literal) {
   started = Clock.monotonic()
   loop {
-    check(not Exec.has_ended(@process), "the server died")
+    @check(not Exec.has_ended(@process), "the server died")
     if is_done() { return }
-    check(Clock.monotonic() - started < 50s, failure)
+    @check(Clock.monotonic() - started < 50s, failure)
     _ = tasks.sleep(1ms)
   }
 }
 
 // Returns whether the server has taken every datagram from its socket, as Linux tells it.
 fn Server.has_caught_up(self) -> Bool {
-  address = "0100007F:{Int(@port).hex(4).upper_ascii()}"
+  address = "{@number.hex(2)}00007F:{Int(port()).hex(4)}".upper_ascii()
   sockets = io.read("/proc/net/udp") catch _ { panic("the sockets can't be listed") }
   sockets.utf8_lossy()
     .lines()
@@ -97,7 +154,7 @@ fn Server.has_caught_up(self) -> Bool {
 
 // Sends reports no faster than they're received, so that none is lost on its way in.
 fn Server.send(self, reports: Int, datagram: fn(Int) -> Text) {
-  :ok(socket) = Udp.connect("127.0.0.1", @port) else panic("there's no socket for reports")
+  :ok(socket) = Udp.connect(@host(), port()) else panic("there's no socket for reports")
   for number in 0..reports {
     _ = Udp.write(socket, datagram(number))
     if number % 250 == 0 or number == reports - 1 {
@@ -118,11 +175,11 @@ fn Server.flood(self) {
 fn Server.ask(self, request: Str) -> Text {
   var reply = ""
   {
-    reader = net.connect("127.0.0.1", @port)
+    reader = net.connect(@host(), port())
     reader.add("{request}\n\n".bytes)
     while reader.next() is some(piece) { reply.add(piece.utf8_lossy()) }
   } catch _ {
-    panic("a reader was cut off")
+    @check(false, "a reader was cut off")
   }
 
   reply
@@ -139,8 +196,8 @@ fn Server.check_week(self, number: Int, reports: Int, iphones: Int) {
 
   line = copy @ask(request).lines()[2]
   Console.print(line)
-  check(line.starts_with("{week},{reports},{iphones},"), "a week has the wrong counts")
-  check(line.ends_with(",incomplete"), "a week doesn't say that it was full")
+  @check(line.starts_with("{week},{reports},{iphones},"), "a week has the wrong counts")
+  @check(line.ends_with(",incomplete"), "a week doesn't say that it was full")
 }
 
 fn wait_for_save() { _ = tasks.sleep(5.5s) }
@@ -152,13 +209,71 @@ fn check_flood_between_saves(server: Server) {
   server.send_iphones(500)
   server.end_week()
   server.check_week(1, reports: 100_519, iphones: 520)
-  check(server_log().contains("dropped 1 reports"), "the log doesn't say what was dropped")
+  server.check(server.log().contains("dropped 1 reports"), "the log doesn't say what was dropped")
   server.stop()
 }
 
-fn main() {
-  if not Env.args().is_empty() { return serve() }
+fn check_floods_as_a_week_ends(server: Server) {
+  for _ in 0..2 {
+    server.send_iphones(500)
+    server.flood()
+    server.end_week()
+  }
 
-  port = settings.port("PORT") else panic("PORT isn't set")
-  check_flood_between_saves(Server.start(port, "128M"))
+  for number in 1..=2 { server.check_week(number, reports: 100_499, iphones: 500) }
+  server.stop()
+}
+
+fn check_floods_behind_a_full_disk(server: Server) {
+  server.send_iphones(20)
+  wait_for_save()
+  server.set_disk_full(true)
+  for _ in 0..2 {
+    server.flood()
+    server.end_week()
+  }
+
+  wait_for_save()
+  server.set_disk_full(false)
+  server.check_week(1, reports: 100_019, iphones: 20)
+  server.check_week(2, reports: 100_000, iphones: 0)
+  server.stop()
+}
+
+// Returns readers who have each asked for a large week many times, and read nothing.
+fn Server.stall_readers(self) -> List<net.Conn> {
+  readers = List.filled_by(250, _ => net.connect(@host(), port()))
+  for reader in readers { reader.add("GET 2026-W53\n".repeat(200).bytes) }
+  readers
+}
+
+fn check_flood_beside_stalled_readers(server: Server, has_room_to_close: Bool) {
+  var stalled = server.stall_readers()
+  server.send_iphones(500)
+  server.flood()
+  server.end_week()
+  if has_room_to_close { server.check_week(1, reports: 100_499, iphones: 500) }
+  for _ in 0..2 { wait_for_save() }
+  server.check(server.ask("WEEKS").starts_with("OK "), "the server doesn't answer")
+  stalled.clear()
+  server.stop()
+}
+
+fn run_case(number: Int) {
+  match number {
+    1 => check_flood_between_saves(Server.start(number, "128M"))
+    2 => check_floods_as_a_week_ends(Server.start(number, "128M"))
+    3 => check_floods_behind_a_full_disk(Server.start(number, "128M"))
+    4 => check_flood_beside_stalled_readers(
+      Server.start(number, "128M", 533),
+      has_room_to_close: false,
+    )
+    else =>
+      check_flood_beside_stalled_readers(Server.start(number, "262M", 533), has_room_to_close: true)
+  }
+}
+
+fn main() {
+  if Env.args().last() is some(data) { return serve(data.cut('/').0) }
+  tasks.each_index(5, at => run_case(at + 1))
 }
