@@ -7,6 +7,7 @@
 import exec
 import io
 import net
+import random
 import settings
 import system
 import tasks
@@ -247,15 +248,54 @@ fn Server.stall_readers(self) -> List<net.Conn> {
   readers
 }
 
-fn check_flood_beside_stalled_readers(server: Server, has_room_to_close: Bool) {
+fn check_flood_beside_stalled_readers(server: Server, must_close: Bool) {
   var stalled = server.stall_readers()
   server.send_iphones(500)
   server.flood()
   server.end_week()
-  if has_room_to_close { server.check_week(1, reports: 100_499, iphones: 500) }
+  if must_close { server.check_week(1, reports: 100_499, iphones: 500) }
   for _ in 0..2 { wait_for_save() }
   server.check(server.ask("WEEKS").starts_with("OK "), "the server doesn't answer")
   stalled.clear()
+  server.stop()
+}
+
+// Draws what else goes wrong in and between pairs of full weeks. None of it may change a count.
+fn check_drawn_troubles(server: Server) {
+  var rng = random.new(server.number), stalled = List<net.Conn>()
+  for first_week in [1, 3] {
+    var expected = List<(Int, Int)>()
+    for _ in 0..2 {
+      if stalled.is_empty() and rng.below(2) == 0 { stalled = server.stall_readers() }
+      server.set_disk_full(rng.below(2) == 0)
+      (iphones, floods) = (10 + rng.below(1000), 1 + rng.below(2))
+      server.send_iphones(iphones)
+      for _ in 0..floods { server.flood() }
+      if rng.below(3) == 0 { wait_for_save() }
+      server.send_iphones(iphones)
+      server.end_week()
+      expected.push((2 * iphones + 99_999 * floods, 2 * iphones))
+    }
+
+    server.set_disk_full(false)
+    for at, (reports, iphones) in expected { server.check_week(first_week + at, reports, iphones) }
+  }
+
+  stalled.clear()
+  server.stop()
+}
+
+// The later weeks can't all wait in memory, but that mustn't cost the ones that can.
+fn check_floods_for_months_behind_a_full_disk(server: Server) {
+  server.set_disk_full(true)
+  for _ in 0..12 {
+    server.flood()
+    server.end_week()
+  }
+
+  server.set_disk_full(false)
+  for number in 1..=3 { server.check_week(number, reports: 100_000, iphones: 0) }
+  server.check(server.log().contains("no memory for them"), "the log doesn't say what was lost")
   server.stop()
 }
 
@@ -264,16 +304,14 @@ fn run_case(number: Int) {
     1 => check_flood_between_saves(Server.start(number, "128M"))
     2 => check_floods_as_a_week_ends(Server.start(number, "128M"))
     3 => check_floods_behind_a_full_disk(Server.start(number, "128M"))
-    4 => check_flood_beside_stalled_readers(
-      Server.start(number, "128M", 533),
-      has_room_to_close: false,
-    )
-    else =>
-      check_flood_beside_stalled_readers(Server.start(number, "262M", 533), has_room_to_close: true)
+    4 => check_flood_beside_stalled_readers(Server.start(number, "128M", 533), must_close: false)
+    5 => check_flood_beside_stalled_readers(Server.start(number, "262M", 533), must_close: true)
+    6 => check_floods_for_months_behind_a_full_disk(Server.start(number, "128M"))
+    else => check_drawn_troubles(Server.start(number, "128M", closed_weeks: 1))
   }
 }
 
 fn main() {
   if Env.args().last() is some(data) { return serve(data.cut('/').0) }
-  tasks.each_index(5, at => run_case(at + 1))
+  tasks.each_index(9, at => run_case(at + 1))
 }
