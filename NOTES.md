@@ -18,6 +18,7 @@
 12. `SHARE` and `CUTOFF` tell a reader nothing that `WEEKS` and `GET` don't, and nothing more is kept about a closed week than its text shows.
 13. A number on the `mismatched reports` line is the true count of that week's counted reports that named a pair that doesn't exist.
 14. A full week drops only new kinds.
+15. Nothing that senders or readers do stops the server, within the memory that README.md asks for.
 
 ## Other rules
 - A report belongs to the week in which it arrives, by the server's clock. If the clock is set back into a closed week, reports are dropped and that's logged.
@@ -25,7 +26,7 @@
 - Reports are saved every five seconds and at shutdown, so a crash loses the last few. If the disk refuses them they're tried again, and the week waits. If it's unclear whether they were saved, they aren't tried again.
 - If a crash or the disk stops a closed week's reports from being erased, that's tried again every five seconds, and at each start.
 - A week holds the first 100,000 different reports to arrive, each any number of times, however the saves fall. After that, new kinds are dropped and that's logged. Reports are told apart as they were sent, so two that both count as device `other` may still be different.
-- Reports that are lost to a crash or a wrong clock don't make a week say that it's incomplete.
+- Reports that are lost to a crash, a failing disk, too little memory or a wrong clock don't make a week say that it's incomplete.
 - An attribute lists at most its 50 largest values and 50 largest families. The rest are merged as rare ones are.
 - If `other` would be a small group, the smallest category that can join it does. So every total is published.
 - Zero is published. An empty cell is hidden as cover only if no rectangle that would do has fewer empty cells.

@@ -10,7 +10,18 @@ Apps send one anonymous UDP report a week, with their version, operating system 
     echo 'crowd1 app=7.3 os=android.14 device=phone.arm64' > /dev/udp/127.0.0.1/7400
     exec 3<>/dev/tcp/127.0.0.1/7401; echo WEEKS >&3; head -1 <&3
 
-That prints `OK 0` until the first week closes, a few seconds after Monday 00:00 UTC. Keep the data folder private, since it has the open week's true counts. Allow the server 128 MB of memory: a full week takes up to 64 MB to collect and close, and readers may use half of the limit. Reports that the disk refuses wait in memory. If it refuses three full weeks in a row, they no longer fit, and nothing is saved until a restart discards them.
+That prints `OK 0` until the first week closes, a few seconds after Monday 00:00 UTC. Keep the data folder private, since it has the open week's true counts.
+
+### Memory
+Set its limit with `STET_MEMORY`, as in `STET_MEMORY=128M`, or by its container's. Add these up:
+
+| For | Allow |
+|-|-|
+| Floods of reports, stalled readers, and two full weeks that wait for a disk | 128 MB |
+| Each closed week, since they're all kept in memory | Four times its text. So 533 weeks of 64 KB bring the total to 262 MB |
+| Each further full week that has to wait for a disk | 24 MB |
+
+With less, it keeps running, but saving and closing wait until there's room, and the log says so. Once more than two weeks are waiting and memory is short, it drops the reports that come, and logs how many. Their week doesn't say that it's incomplete.
 
 ## Reports
 A report is one datagram like the one above, with its fields in that order. It gets no reply, and anything else is ignored.
@@ -166,10 +177,11 @@ A large `other` can make it say `none`, since all of those reports could be from
 - `CUTOFF` gives the first answer in its list that applies. Requiring the version that it names never loses more than PERCENT of the counted reports, in any week that it used.
 
 **Of counting:**
-- Reports wait in a batch until they're saved. A datagram adds at most its own report to the batch.
+- A datagram adds at most its own report to the batch that's waiting to be saved.
 - Saving a batch counts each of its reports at most once, and only leaves one out if its week is closed or full.
-- A batch drops a report only if it already has 100,000 different ones for that same week. Counting more reports never stops a week from being full.
-- A batch is kept for another try only if the store says that it wasn't saved.
+- A kind that a week holds, whether saved or waiting, is never dropped for want of room in the week. A new kind is only dropped for that if those two make 100,000, given a right tally of them. That the tally stays right across a save is only tested.
+- Counting more reports never stops a week from being full.
+- Reports are kept for another try only if it's certain that they weren't saved.
 
 **Of every change to the saved data,** and checked again as it's made:
 - A closed week is never changed or removed.
@@ -198,7 +210,8 @@ Each count of reports is tested once more as it's written out, though that's pro
 - That `WEEKS` lists every closed week.
 - Reading totals back from a week's text, including one that the first version closed, and writing out `SHARE`'s lines. That the totals add up to the week's reports is checked on every call.
 - That a flood of `SHARE` and `CUTOFF`, from 2,000 readers over 53 of the largest weeks, loses no reports and cuts off nobody.
-- The loop that receives reports, saves them and closes weeks, including that crashes and disk faults count nothing twice.
+- The loop that receives reports, saves them and closes weeks, including that refused reports are tried again, and that crashes and disk faults count nothing twice.
+- That floods don't stop the server or change a count, within the memory above, beside a full disk, stalled readers and ten years of weeks.
 - That a closed week's reports are erased from the files, even after a crash.
 - That readers who stall or flood the server don't cut off others, or keep them waiting. They can still take every slot, and then newcomers get `ERR busy`.
 

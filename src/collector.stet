@@ -3,10 +3,12 @@
 import error
 import net
 import tasks
+import server/config
 import server/rules
+import ./backlog { Backlog, Part }
 import ./crowd { MinCrowd }
-import ./report { Report }
-import ./state { State, database }
+import ./report
+import ./state { database }
 import ./week { Week }
 
 // Reports are saved in batches, since no sender waits to hear of it. A crash loses the last batch.
@@ -14,84 +16,34 @@ const save_interval = 5s
 const save_timeout = 10s
 const max_datagram_size = 512
 
-// What has arrived since the last save.
-type Batch {
-  counts: Map<(Week, Report), Size> = Map(),
-  // How many different reports each of those weeks has, including the ones that are saved.
-  kinds: Map<Week, Int> = Map(),
-  malformed: Size = 0,
-  overflowed: Size = 0,
-}
+// A change takes about 400 bytes of memory for each kind, so a flood is saved in parts.
+const kinds_per_change = 10_000
 
-spec fn Batch.all_kinds(self, saved: State, week: Week) -> Int {
-  saved.kinds(week) + @counts.keys().count(key => key.0 == week and not saved.holds(key))
-}
-
-spec fn Batch.agrees_with(self, saved: State) -> Bool {
-  every week: Week {
-    (@kinds.get(week) else saved.kinds(week)) == @all_kinds(saved, week)
-  }
-}
-
-fn Batch.add(edit self, datagram: [u8], now: Moment, saved: State) {
-  // A datagram adds at most one report, which is the one that it holds, in the week that it came.
-  claim every key: (Week, Report) {
-    was = (old @counts).get(key) else 0
-    is_its_own = key.0 == Week.at(now) and report.parse(datagram) == key.1
-    (@counts.get(key) else 0) == was + Int(is_its_own and @overflowed == old @overflowed)
-  }
-
-  // It's only dropped if that very week is full, which it will then say.
-  claim if (old self).agrees_with(saved) {
-    @agrees_with(saved)
-      and (@overflowed == old @overflowed or @all_kinds(saved, Week.at(now)) >= state.max_groups)
-  }
-
-  // A kind that the week already holds is never dropped, whether that's saved or still waiting.
-  claim if report.parse(datagram) is some(sent) {
-    key = (Week.at(now), sent)
-    if saved.holds(key) or (old @counts).has(key) { @overflowed == old @overflowed }
-  }
-
-  parsed = report.parse(datagram) else {
-    @malformed += 1
-    return
-  }
-
-  week = Week.at(now)
-  if edit @counts.get((week, parsed)) is some(count) {
-    count += 1
-  } else if saved.holds((week, parsed)) {
-    @counts[(week, parsed)] = 1
-  } else if @kinds.get_or_insert(week, saved.kinds(week)) < state.max_groups {
-    @counts[(week, parsed)] = 1
-    @kinds[week] += 1
-  } else {
-    @overflowed += 1
-  }
-}
+// How many datagrams weren't added to the backlog, for each reason.
+data Uncounted { malformed: Size = 0, without_room: Size = 0, without_memory: Size = 0 }
 
 // Runs until it's canceled, and then saves what it has.
 pub fn run(socket: net.Socket, min_crowd: MinCrowd) {
   // A sender's address may be forged, so a reply could be aimed at anyone.
   claim never uses Udp except [Udp.receive]
 
-  var batch = Batch {}, erased_weeks = 0
+  var backlog = Backlog(), erased_weeks = 0
   while not tasks.is_canceled() {
-    if batch.counts.is_empty() { close_finished_weeks(min_crowd) }
+    if backlog.weeks() == 0 { close_finished_weeks(min_crowd) }
     erase_closed_reports(edit erased_weeks)
-    tasks.limit_waits(save_interval, () => receive(socket, edit batch))
-    tasks.uncanceled(save_timeout, () => save(edit batch))
+    tasks.limit_waits(save_interval, () => receive(socket, edit backlog))
+    save(edit backlog)
   }
 }
 
 // The sender's address is discarded here, and nothing is sent back.
-fn receive(socket: net.Socket, edit batch: Batch) {
+fn receive(socket: net.Socket, edit backlog: Backlog) {
+  var uncounted = Uncounted {}
   loop {
     var datagram = List<u8>()
     match Udp.receive(socket, edit datagram, max_datagram_size) {
-      :ok(_, _) => batch.add(datagram, Clock.now(), database.state())
-      :timed_out | :canceled => return
+      :ok(_, _) => admit(datagram, Clock.now(), edit backlog, edit uncounted)
+      :timed_out | :canceled => return uncounted.log()
       :refused | :closed | :malformed => {
         Log.line("the socket for reports has failed")
         tasks.quit(1)
@@ -100,37 +52,95 @@ fn receive(socket: net.Socket, edit batch: Batch) {
   }
 }
 
-// Empties the batch, unless it certainly wasn't saved. If that's in doubt, it's better to lose the
-// reports than to count them twice, which could make a small group look like a crowd.
-fn save(edit batch: Batch) {
-  claim count_all.calls.size == 1
-  claim batch.counts.is_empty() or any count_all failed error.Error(e) { e.had_no_effect() }
-
-  refused = count_all(batch.counts) catch e {
-    if e.had_no_effect() {
-      return Log.line("couldn't save reports, and will try again: {e}")
-    }
-
-    Log.line("some reports may not have been saved: {e}")
-    0
+fn admit(datagram: [u8], now: Moment, edit backlog: Backlog, edit uncounted: Uncounted) {
+  // A datagram adds at most one report, which is the one that it holds, in the week that it came.
+  claim every key: (Week, report.Report) {
+    is_its_own = key.0 == Week.at(now) and report.parse(datagram) == key.1
+    backlog.waiting(key)
+      == (old backlog).waiting(key) + Int(is_its_own and uncounted == old uncounted)
   }
 
-  dropped = batch.overflowed + refused
-  if dropped > 0 {
-    Log.line("dropped {dropped} reports, as their week is full or closed")
+  parsed = report.parse(datagram) else {
+    uncounted.malformed += 1
+    return
   }
 
-  if batch.malformed > 0 {
-    Log.line("ignored {batch.malformed} datagrams that weren't reports")
+  if not has_memory_for_more(backlog) {
+    uncounted.without_memory += 1
+  } else if not backlog.add(Week.at(now), parsed, database.state()) {
+    uncounted.without_room += 1
   }
-
-  batch = Batch {}
 }
 
-// Returns how many reports were refused.
-fn count_all(counts: Map<(Week, Report), Size>) -> Int {
-  if counts.is_empty() { return 0 }
-  database.change(rules.no_caller(), (draft, _) => draft.count_all(counts))
+// Two weeks can always wait. Any more pile up only behind a disk that keeps refusing them, and they
+// have to leave enough memory to be saved in once it works again.
+fn has_memory_for_more(backlog: Backlog) -> Bool {
+  backlog.weeks() <= 2 or config.has_memory_for_growth(24 << 20)
+}
+
+fn Uncounted.log(self) {
+  log_dropped(@without_room)
+  if @without_memory > 0 {
+    Log.line("dropped {@without_memory} reports, as there's no memory for them to wait in")
+  }
+
+  if @malformed > 0 {
+    Log.line("ignored {@malformed} datagrams that weren't reports")
+  }
+}
+
+fn log_dropped(reports: Int) {
+  if reports > 0 {
+    Log.line("dropped {reports} reports, as their week is full or closed")
+  }
+}
+
+// After a failure, the rest waits for the next turn.
+fn save(edit backlog: Backlog) {
+  while backlog.weeks() > 0 {
+    tasks.uncanceled(save_timeout, () => save_part(edit backlog)) catch e {
+      if e.had_no_effect() {
+        return Log.line("couldn't save reports, and will try again: {e}")
+      }
+
+      return Log.line("some reports may not have been saved: {e}")
+    }
+  }
+}
+
+// The part leaves the backlog, unless it certainly wasn't saved. If that's in doubt, it's better to
+// lose the reports than to count them twice, which could make a small group look like a crowd.
+fn save_part(edit backlog: Backlog) {
+  spec next = (old backlog).next_part(kinds_per_change)
+  claim count_all.calls.size == 1
+  claim before count_all(counts) { counts == next }
+  claim (every key, _ in next { backlog.waiting(key) == 0 })
+    or any count_all failed error.Error(e) { e.had_no_effect() }
+
+  part = backlog.next_part(kinds_per_change)
+  refused = count_all(part) catch e {
+    if not e.had_no_effect() { backlog.remove(part) }
+    fail e
+  }
+
+  backlog.remove(part)
+  log_dropped(refused)
+}
+
+// Returns how many reports were refused. It's isolated because a change that runs out of memory
+// stops its caller too.
+fn count_all(part: Part) -> Int {
+  if part.is_empty() { return 0 }
+
+  tasks.isolated(() => {
+    database.change(rules.no_caller(), (draft, _) => draft.count_all(part))
+  }) catch tasks.StopReport(stop) {
+    if stop.had_side_effect {
+      fail error.outcome_unknown("the change was stopped", :app, :store)
+    }
+
+    fail error.failed("the change was stopped", :app, :store)
+  }
 }
 
 // If this fails, the next turn of the loop tries again. It's isolated so that a panic, such as for

@@ -25,8 +25,13 @@ data Options is cli.Cli {
   data: cli.File?,           // the folder for saved data (data by default)
 }
 
+// The collector isn't the listener's background work, which is stopped if memory runs short.
 fn serve(options: Options) {
   socket = net.listen_udp(options.reports.host, options.reports.port)
+  tasks.cancel_when(() => collector.run(socket, options.min_crowd), () => serve_readers(options))
+}
+
+fn serve_readers(options: Options) {
   has_listened = listener.serve(
     options.readers.host,
     options.readers.port,
@@ -34,7 +39,6 @@ fn serve(options: Options) {
     port => Console.line("listening on {options.readers.line_with_port(port)}"),
     connection => readers.handle_connection(edit connection),
     readers.send_goodbye,
-    background: () => collector.run(socket, options.min_crowd),
   )
   if not has_listened { tasks.quit(1) }
 }

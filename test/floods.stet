@@ -196,7 +196,7 @@ fn Server.check_week(self, number: Int, reports: Int, iphones: Int) {
   }, "a week didn't close")
 
   line = copy @ask(request).lines()[2]
-  Console.print(line)
+  Console.print("server {@number}: {line}")
   @check(line.starts_with("{week},{reports},{iphones},"), "a week has the wrong counts")
   @check(line.ends_with(",incomplete"), "a week doesn't say that it was full")
 }
