@@ -92,3 +92,30 @@ test "it's given beside hidden cells that keep their room" {
   expect published(week_of(groups)).ends_with("hidden: 133 reports, in 4 of 4 cells\n")
   expect told(groups) == "12"
 }
+
+// ## Where knowing of at least one would give too much away
+
+test "a week with none reads the same as one whose mismatches would expose a hidden cell" {
+  groups: List<Str> = [phones, "3 linux.6 other", "50 linux.6 phone.arm64"]
+  with_some = groups + ["7 android.14 desktop.x64"]
+  expect told(with_some) == "withheld"
+  expect published(week_of(groups + ["7 android.14 other"])) == published(week_of(with_some))
+
+  with_room = groups + ["40 android.14 other"]
+  expect told(with_room) == "0" and published(week_of(with_room)).ends_with(" in 4 of 4 cells\n")
+}
+
+test "none is withheld if one would leave less than a crowd in other" {
+  (rest, word) = each(
+    ("10 android.14 other", "withheld"),
+    ("11 android.14 other", "0"),
+    ("10 linux.6 other", "0"),
+    ("10 android.14 desktop.x64", "10"),
+  )
+  expect told([phones, rest]) == word
+}
+
+test "with a crowd of 2, withheld doesn't mean exactly one" {
+  expect published(week_of([phones, "2 android.14 other"]), min_crowd: 2)
+    .contains("\nmismatched reports: withheld\n")
+}

@@ -1,4 +1,5 @@
 // The weeks that the tests of SHARE and CUTOFF share.
+import ./crowd { MinCrowd }
 import ./publication
 import ./report { Group }
 import ./week { Week }
@@ -11,8 +12,8 @@ pub fn group(size: Size, values: Str) -> Group {
   Group { report: report.Report { app, os, device }, size }
 }
 
-pub fn published(groups: [Group], is_full: Bool = false) -> Text {
-  publication.publish(Week { year: 2026, number: 50 }, groups, 10, is_full).text
+pub fn published(groups: [Group], is_full: Bool = false, min_crowd: MinCrowd = 10) -> Text {
+  publication.publish(Week { year: 2026, number: 50 }, groups, min_crowd, is_full).text
 }
 
 pub fn merged_week() -> List<Group> {
