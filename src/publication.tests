@@ -391,7 +391,7 @@ test "knowing which pairs don't exist doesn't let subtraction find a small group
 
 // ## A reader who's told how many reports were mismatched
 
-// Makes a week that's small enough for every table to be tried, with a minimum crowd of 3.
+// Makes a week that's small enough for every table to be tried, with a minimum crowd of 2 or 3.
 fn tiny_week(seed: Int) -> List<Group> {
   var rng = random.new(seed), groups: List<Group> = [group(3, "7.3", "android.14", "phone.arm64")]
   systems = ["android.14", "android.14", "linux.6", "linux.6", "windows.11", "other"]
@@ -403,12 +403,20 @@ fn tiny_week(seed: Int) -> List<Group> {
   groups
 }
 
-// What the line should say beside this device table, by the rules in NOTES.md.
-fn mismatched_by_hand(table: Str, groups: [Group], min_crowd: MinCrowd) -> Text {
-  mismatched = count_where(groups, report => is_listed_pair(report.os, report.device))
-  if mismatched == 0 { return "0" }
-  if mismatched < min_crowd { return "withheld" }
+// The same week, but each app with a pair that doesn't exist sends `other` as its device.
+fn without_mismatches(groups: [Group]) -> List<Group> {
+  groups.map(sent => group(sent.size, sent.report.app, sent.report.os, counted_device(sent.report)))
+}
 
+// A device table's true counts and hidden cells, and the columns that could have a mismatch.
+data DeviceTable { truth: reader_model.Grid, hidden: List<(Int, Int)>, places: List<Int> }
+
+fn DeviceTable.could_mismatch(self, guess: reader_model.Grid) -> Int {
+  @places.sum(column => guess[guess.size - 1][column])
+}
+
+fn device_table_by_hand(text: Str, groups: [Group]) -> DeviceTable {
+  table = text.split_text("\n\n").list()[2]
   words = table.lines().map(line => line.words().map(word => "{word}"))
   columns = copy words[0][1..words[0].size - 1]
   rows = words[1..words.size - 2].map(line => line[0])
@@ -426,19 +434,55 @@ fn mismatched_by_hand(table: Str, groups: [Group], min_crowd: MinCrowd) -> Text 
       .filter(os => is_listed_pair(os, "phone") or is_listed_pair(os, "desktop"))
       .map(os => columns.find(label_for(os, columns)))
   ).filter_map(place => place)
-  is_safe = reader_model.keeps_rule_3(
-    truth,
-    hidden,
+  DeviceTable { truth, hidden, places }
+}
+
+fn DeviceTable.can_tell_of(self, mismatched: Int, min_crowd: MinCrowd) -> Bool {
+  reader_model.keeps_rule_3(
+    @truth,
+    @hidden,
     min_crowd,
-    guess => places.sum(column => guess[rows.size - 1][column]) - mismatched,
+    guess => @could_mismatch(guess) - mismatched,
   )
-  if is_safe { "{mismatched}" } else { "withheld" }
+}
+
+// What the line should say beside this device table, by the rules in NOTES.md.
+fn mismatched_by_hand(table: DeviceTable, groups: [Group], min_crowd: MinCrowd) -> Text {
+  mismatched = count_where(groups, report => is_listed_pair(report.os, report.device))
+  is_withheld = if mismatched == 0 {
+    reader_model.learns_too_much_from_one(
+      table.truth,
+      table.hidden,
+      min_crowd,
+      guess => table.could_mismatch(guess),
+    )
+  } else {
+    mismatched < min_crowd or not table.can_tell_of(mismatched, min_crowd)
+  }
+
+  if is_withheld { "withheld" } else { "{mismatched}" }
 }
 
 test "the count of mismatched reports is withheld just where it would break a rule" (seed: Int) {
+  min_crowd = each(2, 3)
+  for offset in 0..20 {
+    week = tiny_week(seed +% offset)
+    for groups in [without_mismatches(week), week] {
+      text = publish(first_week, groups, min_crowd).text
+      word = mismatched_by_hand(device_table_by_hand(text, groups), groups, min_crowd)
+      expect text.lines()[4] == "mismatched reports: {word}"
+    }
+  }
+}
+
+test "withheld only shows that there was a mismatch where knowing so exposes nobody" (seed: Int) {
+  min_crowd = each(2, 3)
   for offset in 0..20 {
     groups = tiny_week(seed +% offset)
-    parts = publish(first_week, groups, 3).text.split_text("\n\n").list()
-    expect parts[0].lines()[4] == "mismatched reports: {mismatched_by_hand(parts[2], groups, 3)}"
+    text = publish(first_week, groups, min_crowd).text
+    if not text.contains("mismatched reports: withheld") { continue }
+
+    could_be_none = publish(first_week, without_mismatches(groups), min_crowd).text == text
+    expect could_be_none or device_table_by_hand(text, groups).can_tell_of(1, min_crowd)
   }
 }

@@ -45,3 +45,24 @@ pub fn keeps_rule_3(
         and (count == 0 or tables.any(table => table[row][column] >= min_crowd))
     })
 }
+
+// Whether learning that one of the reports in `pool` is set apart would leave a hidden cell with
+// only one value, or take the room for a crowd from a hidden cell or from the rest of the pool.
+pub fn learns_too_much_from_one(
+  truth: Grid,
+  hidden: [(Int, Int)],
+  min_crowd: Int,
+  pool: fn(Grid) -> Int,
+) -> Bool {
+  before = fitting_tables(truth, hidden)
+  after = before.filter(table => pool(table) >= 1)
+  if after.is_empty() { return false }
+
+  rest_loses_room = before.any(table => pool(table) >= min_crowd)
+    and not after.any(table => pool(table) - 1 >= min_crowd)
+  rest_loses_room or hidden.any(((row, column)) => {
+    after.all(table => table[row][column] == after[0][row][column])
+      or (before.any(table => table[row][column] >= min_crowd)
+        and not after.any(table => table[row][column] >= min_crowd))
+  })
+}
