@@ -1,12 +1,12 @@
 # Notes
 
 ## Open questions
-- Is `mismatched reports: withheld` what the owner wants where the number would break rule 1 or 3? The ticket for that line gives no exception, but those rules outrank it. A week with none says `0`, as the ticket asks, so `withheld` does tell a reader that there was at least one. Hiding that too would take withholding some zeros.
+None.
 
 ## Rules that must always hold
 1. No published count of reports is above zero and below the minimum crowd size. That goes for cells, totals, mismatched reports and the note on what was withheld.
 2. No row or column with a published total has exactly one hidden cell.
-3. Subtraction doesn't find a small group: however many rows and columns are combined, the published numbers leave room for a crowd in each small cell, even for a reader who knows which pairs of system and device don't exist. And no hidden cell has only one value that fits them. The number of mismatched reports is one of those numbers, and what it leaves of device `other` is such a group.
+3. Subtraction doesn't find a small group: however many rows and columns are combined, the published numbers leave room for a crowd in each small cell, even for a reader who knows which pairs of system and device don't exist. And no hidden cell has only one value that fits them. The number of mismatched reports is one of those numbers, and what it leaves of device `other` is such a group. All of that holds whatever the `mismatched reports` line says, even `withheld`.
 4. Nobody can ask about a week that's still open.
 5. A closed week's tables never change.
 6. The server never counts a datagram twice, since that could make a small group look like a crowd.
@@ -35,3 +35,4 @@
 - A range may begin or end at `W53` of a year that has only 52 weeks, since `GET` takes that spelling. It doesn't count toward the 53 calendar weeks.
 - A week that an earlier version closed counts as complete in `SHARE` and `CUTOFF`, unless it says otherwise.
 - The tables never change to make room for the number of mismatched reports. Where it can't stand beside them, the number is what's withheld.
+- A hidden cell that the table already shows can't be a crowd has no room to lose, so that alone doesn't make a zero `withheld`. The same goes for the rest of device `other`.

@@ -80,16 +80,18 @@ The cell for a pair that doesn't exist always shows `0`, so it's never cover for
 
 `mismatched reports` is how many of the week's counted reports named a pair that doesn't exist. It goes by what the app sent, however that's merged, so `os=ios.other` with `device=desktop.other` is mismatched, and a value that is just `other` never is. They're all in device `other`. So if that grows and this number grows with it, a release may be misreading its device.
 
-If there were none, it says `0`. It says `mismatched reports: withheld` if there were some, and their number would give away a small group:
+It says `mismatched reports: withheld` if there were some, and their number would give away a small group:
 - It's less than a crowd.
 - Subtracting it from device `other` would leave a small group, as 12 of 15 would. Columns that can't have a mismatched report, such as Linux's, are left out of that first.
 - It would show that a small hidden cell can't be a crowd, or leave a hidden cell with only one value.
 
-A week holds 100,000 different reports, and then drops new kinds. One that's full when it closes has this line after `mismatched reports`, unless it's withheld:
+A week with none says `withheld` too, if knowing of at least one would leave a hidden cell with only one value, or take away the room for a crowd in a hidden cell or in the rest of device `other`. That goes by the published table alone. So beside just 10 Androids in `other`, `withheld` means 0 to 9. Any other week with none says `0`, including where the table shows that there can be none.
+
+A week holds the first 100,000 different reports to arrive, and counts every one of those. Then it drops new kinds. One that's full when it closes has this line after `mismatched reports`, unless it's withheld:
 
     incomplete: this week was full, so some reports may not have been counted
 
-A closed week never changes, so it keeps the protection that it was closed with. One that an earlier version closed may have no `mismatched reports` line, use a pair that doesn't exist as cover, or be full without saying so. `SHARE` and `CUTOFF` take it as complete unless it says otherwise.
+A closed week never changes, so it keeps the protection that it was closed with. One that an earlier version closed may have no `mismatched reports` line, mean at least one by `withheld`, use a pair that doesn't exist as cover, or be full without saying so. `SHARE` and `CUTOFF` take it as complete unless it says otherwise.
 
 ## Deciding what to support
 Can we require Android 10, if we could bear to lose 8% of reports? First ask how many come from anything older:
@@ -151,10 +153,10 @@ A large `other` can make it say `none`, since all of those reports could be from
 - Merging and hiding never give up or go on for ever. At worst, every device is merged into `other`.
 
 **Of the `mismatched reports` line:**
-- A number there is the true count, and is zero or a crowd. A week with none says `0`, unless everything is withheld.
+- A number there is the true count, and is zero or a crowd. Which weeks with none say `withheld` is only tested.
 - A number above zero is checked against the device table every time, before it's given. Each small cell must still have room for a crowd, and each hidden cell that's empty must have room for a report.
 - The same check covers the rest of device `other`, once the number is subtracted: if that's small, it must have room for a crowd. Only the columns that could have a mismatched report count toward that rest. Picking those columns is only tested.
-- If the device table hides nothing, the number is given unless it, or that rest, is a small group.
+- If the device table hides nothing, a number above zero is given unless it, or that rest, is a small group.
 
 **Of how much is withheld:**
 - Nothing in a table is hidden unless one of its cells is small.
@@ -189,7 +191,7 @@ A large `other` can make it say `none`, since all of those reports could be from
 - A closed week's reports are removed. That they're also erased from the files is only tested, and a backup keeps them.
 
 ### Where the proofs stop
-- What they say of hidden cells is for a reader who goes by the published numbers and the pairs. One who also reasons from `mismatched reports: withheld`, or from how cells are chosen, can sometimes tell that a cell is small. See "What it doesn't protect against".
+- What they say of hidden cells is for a reader who goes by the published numbers and the pairs. That `mismatched reports: withheld` adds nothing harmful is only tested. A reader who also reasons from how cells are chosen can sometimes tell that a cell is small. See "What it doesn't protect against".
 - They don't rule out a panic while a week closes. "Checked as it runs" says what would happen then.
 - They reach the words on each line of a table. Lining those up is a library's job, and is only tested.
 - They start from a parsed report or request, the week that a moment is in, and the minimum crowd that's passed in. Working those out is only tested.
@@ -206,6 +208,7 @@ Each count of reports is tested once more as it's written out, though that's pro
 - That devices join `other` one category at a time, and stop as soon as there's cover.
 - That the search for room for a crowd finds it wherever there is some. What it finds is checked on every call, so a wrong answer could only hide or merge more.
 - That the number of mismatched reports leaves no hidden crowd with only one value, and that beside hidden cells it's withheld only where it has to be. Both are compared with trying every table, in small weeks.
+- That `withheld` leaves each small group its room for a crowd, and no hidden cell with only one value, and that a zero is withheld just where that takes it. Those are compared with trying every table too.
 - That data from the version before that line opens, with its closed weeks unchanged.
 - That `WEEKS` lists every closed week.
 - Reading totals back from a week's text, including one that the first version closed, and writing out `SHARE`'s lines. That the totals add up to the week's reports is checked on every call.
@@ -220,6 +223,6 @@ Each count of reports is tested once more as it's written out, though that's pro
 - Outside knowledge other than the pairs above. A reader who can guess a hidden cell, such as that no x86 phone runs iOS or that `other` is all desktops, or who compares similar weeks, may work out others exactly.
 - Estimates. The totals put bounds on a hidden cell, and knowing how cells and merges are chosen narrows them, since that's never random. That can leave just one value, rarely with a minimum crowd of 10, and often with 2.
 - Knowing that a week was small. One that's withheld had at least one report, since an empty week isn't published.
-- Knowing that some reports were mismatched. `withheld` on that line means at least one, and that the number would have given away a small group. That's an estimate like those above: if `other` has just 10, then 1 to 9 were mismatched, and so at most 9 are on Linux.
+- Knowing that some reports were mismatched. Beside a table where a week with none would say `0`, `withheld` means at least one, and that the number would have given away a small group.
 - A wrong clock. If it jumps ahead, the open week is published early and the rest of its reports are dropped.
 - The network. Reports aren't encrypted, and those who carry them can see who sent them.

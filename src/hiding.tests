@@ -280,6 +280,14 @@ test "a floor may not show that a hidden cell is empty" {
   expect not can_bear(counts, hidden, Floor { row: 0, columns: [0], reports: 20 }, 10)
 }
 
+test "a floor of one may not take the room from a cell that really is a crowd" {
+  // The true counts are below the floor, and the 10 has to shrink if the 0 above it grows.
+  hidden = Set.of([(0, 0), (0, 1), (0, 2), (1, 0), (1, 1), (1, 2)])
+  (size, is_cramped) = each((10, true), (11, false))
+  counts = counts_of([[0, 20, 20], [size, 20, 5]])
+  expect is_cramped_by(counts, hidden, Floor { row: 0, columns: [0], reports: 1 }, 10) == is_cramped
+}
+
 test "a floor is refused just where trying every table shows that it gives too much away" (
   seed: Int,
 ) {
@@ -294,6 +302,13 @@ test "a floor is refused just where trying every table shows that it gives too m
 
   hidden = protect(counts, 3).hidden
   for columns in subsets(width) {
+    expect is_cramped_by(counts, hidden, Floor { row: 0, columns, reports: 1 }, 3)
+      == reader_model.learns_too_much_from_one(
+        rows,
+        hidden.keys().sorted(),
+        3,
+        table => columns.sum(column => table[0][column]),
+      )
     for reports in 1..=columns.sum(column => rows[0][column]) {
       expect can_bear(counts, hidden, Floor { row: 0, columns, reports }, 3)
         == reader_model.keeps_rule_3(

@@ -40,6 +40,42 @@ pub fn can_bear(counts: Counts, hidden: Set<Spot>, floor: Floor, min_crowd: MinC
   })
 }
 
+// Returns whether a floor of one report would leave a hidden cell with just one value, or take the
+// room for a crowd from a hidden cell or from the spare reports. The true counts are only where the
+// search starts, so every table that looks the same to a reader gets the same answer.
+pub fn is_cramped_by(counts: Counts, hidden: Set<Spot>, floor: Floor, min_crowd: MinCrowd) -> Bool {
+  proved require floor.reports == 1
+  proved require 0 <= floor.row < counts.height and every spot in hidden { counts.is_inside(spot) }
+
+  without_floor = Split(counts, hidden, Floor { ..floor, reports: 0 })
+  fullest = without_floor.fill_up((counts.height, counts.width), min_crowd + 1)
+  most_spare = floor.spare(counts, fullest)
+
+  // The table shows that there can't be such a report.
+  if most_spare < 0 { return false }
+
+  // As above, a floor fixes a cell just when it's the most that the other numbers allow.
+  if most_spare == 0 { return true }
+
+  // Its cells had room for a crowd, and no more.
+  if most_spare == min_crowd - 1 { return true }
+
+  // The true counts may be below the floor, so this search starts from some that aren't.
+  filled = fullest.applied_to(counts)
+  split = Split(filled, hidden, floor)
+  hidden.any(spot => {
+    split.fill_up(split.place(spot), min_crowd).at(filled, spot) < min_crowd
+      and is_covered(counts, min_crowd, hidden, spot)
+  })
+}
+
+fn Guess.applied_to(self, counts: Counts) -> Counts {
+  var cells = counts.cells
+  for spot, _ in @changes { cells[spot] = @at(counts, spot) }
+
+  Counts { ..counts, cells }
+}
+
 // Whether a guess agrees with all that a reader is told. The search only proposes one, so a slip
 // there could withhold too much, but never too little.
 fn fits(counts: Counts, hidden: Set<Spot>, floor: Floor, guess: Guess) -> Bool {

@@ -8,12 +8,13 @@ import ./hiding { Floor, Spot }
 import ./report { Group, can_mismatch, is_impossible, is_ruled_out }
 import ./tables { Table }
 
-// Returns none if the number would give away a small group beside this device table.
+// Returns none if the number would give away a small group beside this device table. That would
+// tell a reader of at least one, so where even that is too much, zero is withheld too.
 pub fn publishable_count(groups: [Group], table: Table) -> Int? {
   proved require table.rows.divides(groups, table.min_crowd)
   proved require table.columns.divides(groups, table.min_crowd)
 
-  // A number is the true count, and isn't a small group. Zero is always given.
+  // A number is the true count, and isn't a small group.
   spec truth = groups.sum(group => if is_impossible(group.report.os, group.report.device) {
     group.size
   } else {
@@ -21,9 +22,11 @@ pub fn publishable_count(groups: [Group], table: Table) -> Int? {
   })
 
   claim if result is some(number) { number == truth and is_safe(number, table.min_crowd) }
-  claim if truth == 0 { result == 0 }
 
-  // Nor does it help a reader to find one in the table.
+  // Zero is given unless the table has to leave open that there were none.
+  claim if truth == 0 { (result is none) == is_one_too_many(groups, table) }
+
+  // A number doesn't help a reader to find a small group in the table.
   claim if result is some(number) and number > 0 {
     floor(table, number).leaves_room(
       tables.tabulate(table.rows, table.columns, groups),
@@ -39,12 +42,25 @@ pub fn publishable_count(groups: [Group], table: Table) -> Int? {
   }
 
   mismatched = count(groups)
-  if mismatched == 0 { return 0 }
+  if mismatched == 0 {
+    return if is_one_too_many(groups, table) { none } else { 0 }
+  }
+
   if is_small(mismatched, table.min_crowd) { return none }
 
   counts = tables.tabulate(table.rows, table.columns, groups)
   has_room = hiding.can_bear(counts, hidden_spots(table), floor(table, mismatched), table.min_crowd)
   if has_room { mismatched } else { none }
+}
+
+// Returns whether it would give too much away to know of at least one.
+fn is_one_too_many(groups: [Group], table: Table) -> Bool {
+  proved require table.rows.divides(groups, table.min_crowd)
+  proved require table.columns.divides(groups, table.min_crowd)
+
+  if not table.rows.categories.has(other) { return false }
+  counts = tables.tabulate(table.rows, table.columns, groups)
+  hiding.is_cramped_by(counts, hidden_spots(table), floor(table, 1), table.min_crowd)
 }
 
 fn count(groups: [Group]) -> Int {

@@ -41,7 +41,7 @@ test "a report is still mismatched if its system is merged into other" {
     == "merged reports: 0 by app, 12 by os, 12 by device\nmismatched reports: 12"
 }
 
-test "a week with none says 0, whatever it hides" {
+test "a week with none says 0 beside hidden cells that have room" {
   expect told([phones, "20 linux.6 desktop.x64", "1 linux.6 phone.arm64"]) == "0"
 }
 

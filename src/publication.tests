@@ -314,7 +314,8 @@ fn check_figures(groups: [Group], min_crowd: MinCrowd) {
   mismatched = count_where(groups, report => is_listed_pair(report.os, report.device))
 
   // When it may be withheld is tested below, on weeks that are small enough for that.
-  is_withheld = mismatched > 0 and text.contains("mismatched reports: withheld")
+  is_withheld = (mismatched > 0 or device_table.contains("\nother "))
+    and text.contains("mismatched reports: withheld")
   expect summary == """
     week: 2027-W01
     minimum crowd: {min_crowd}
@@ -427,6 +428,8 @@ fn device_table_by_hand(text: Str, groups: [Group]) -> DeviceTable {
   hidden = List
     .filled_by(rows.size * columns.size, at => (at / columns.size, at % columns.size))
     .filter(((row, column)) => words[row + 1][column + 1] == "*")
+
+  if not rows.has("other") { return DeviceTable { truth, hidden, places: [] } }
 
   // They're all in the last row, where a reader would look for these systems.
   places = Set.of(
