@@ -479,6 +479,57 @@ test "a report that a fault caught as it was being saved is erased too" {
   })
 }
 
+// ## The order in which reports came
+
+fn send_one_by_one(apps: [Text]) {
+  for app in apps {
+    send("crowd1 app={app} os=android.14 device=phone.arm64")
+    wait_for_save()
+  }
+}
+
+// Returns each mention of these apps in the store's files, in order.
+fn apps_in_files(apps: [Text]) -> List<Text> {
+  var found = List<Text>()
+  for name in ["state.0", "state.1"] {
+    bytes = scenarios.read_file_bytes("data/{name}") else panic("the store has no such file")
+    var rest = bytes[..]
+    while apps.filter_map(app => rest.find_bytes(app).map(at => (at, app))).min()
+        is some((at, app)) {
+      found.push(app)
+      rest = rest[at + app.size..]
+    }
+  }
+
+  found
+}
+
+type Occasion = clean_stop | kill_and_start | an_hour
+
+fn bring_about(occasion: Occasion) {
+  match occasion {
+    :clean_stop => send_sigterm()
+    :kill_and_start => {
+      scenarios.kill()
+      start([])
+      wait(1s)
+    }
+    :an_hour => wait(1h, jumps: 10)
+  }
+}
+
+test "the files forget the order in which reports came" {
+  with_server(() => {
+    send_one_by_one(each(["7.3", "987.654", "7.1", "7.3"], ["7.1", "7.3", "7.3", "987.654"]))
+    kinds: List<Text> = ["7.1", "7.3", "987.654"]
+    bring_about(each(Occasion.all))
+    expect apps_in_files(kinds) == kinds
+    start(addresses + ["--min-crowd", "2"])
+    end_week()
+    expect total() == 4
+  })
+}
+
 // ## The server, compared with a plain list
 
 type Pick = Int where 0 <= it <= 1
