@@ -530,6 +530,36 @@ test "the files forget the order in which reports came" {
   })
 }
 
+type Minor = Int where 1 <= it <= 4
+type Minors = List<Minor> where it.size <= 4
+type Stretches = List<(Minors, Occasion, Bool)> where it.size <= 3
+
+test "whatever came before, the files name each kind once, as soon as the disk allows" (
+  stretches: Stretches,
+) {
+  set_time_limit(120s)
+  with_server(() => {
+    var kinds = Set<Text>()
+    for (minors, occasion, is_disk_full) in stretches {
+      apps = minors.map(minor => "987.65{minor}")
+      send_one_by_one(apps)
+      kinds.extend(apps)
+      since = checkpoint()
+      if is_disk_full { set_disk_fault(:full) }
+      bring_about(occasion)
+      if is_disk_full {
+        expect since.was_logged("couldn't erase")
+        set_disk_fault(:ok)
+        if occasion is :clean_stop { start([]) }
+        wait(1m)
+      }
+
+      expect apps_in_files(kinds.keys()) == kinds.keys().sorted()
+      if occasion is :clean_stop and not is_disk_full { start([]) }
+    }
+  })
+}
+
 // ## The server, compared with a plain list
 
 type Pick = Int where 0 <= it <= 1
