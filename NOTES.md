@@ -10,7 +10,7 @@ None.
 4. Nobody can ask about a week that's still open.
 5. A closed week's tables never change.
 6. The server never counts a datagram twice, since that could make a small group look like a crowd.
-7. Nothing is kept about a sender but the report's coarse attributes, and those are erased when the week closes.
+7. Nothing is kept about a sender but the report's coarse attributes, and those are erased when the week closes. When and in what order reports came is erased within an hour.
 8. A week that dropped reports because it was full says so, unless everything in it is withheld.
 9. Only a limited number of cells is hidden for each small one.
 10. The true number of a week's counted reports that fit a selection is never below `SHARE`'s `least` or above its `most`.
@@ -25,6 +25,7 @@ None.
 - A week is published with the minimum crowd that's set when it closes. One that ended while the server was off closes at the next start.
 - Reports are saved every five seconds and at shutdown, so a crash loses the last few. If the disk refuses them they're tried again, and the week waits. If it's unclear whether they were saved, they aren't tried again.
 - If a crash or the disk stops a closed week's reports from being erased, that's tried again every five seconds, and at each start.
+- The files are rewritten every half hour, even if no report has come since, so that their dates don't show when the last one did.
 - A week holds the first 100,000 different reports to arrive, each any number of times, however the saves fall. After that, new kinds are dropped and that's logged. Reports are told apart as they were sent, so two that both count as device `other` may still be different.
 - Reports that are lost to a crash, a failing disk, too little memory or a wrong clock don't make a week say that it's incomplete.
 - An attribute lists at most its 50 largest values and 50 largest families. The rest are merged as rare ones are.

@@ -10,7 +10,9 @@ Apps send one anonymous UDP report a week, with their version, operating system 
     echo 'crowd1 app=7.3 os=android.14 device=phone.arm64' > /dev/udp/127.0.0.1/7400
     exec 3<>/dev/tcp/127.0.0.1/7401; echo WEEKS >&3; head -1 <&3
 
-That prints `OK 0` until the first week closes, a few seconds after Monday 00:00 UTC. Keep the data folder private, since it has the open week's true counts.
+That prints `OK 0` until the first week closes, a few seconds after Monday 00:00 UTC.
+
+Keep the data folder private, since it has the open week's true counts. Its files are rewritten after each start, at a clean stop, when a week closes, and at least once an hour. They then show each kind's count in its week, and not when or in what order reports came. The last hour's order can still show. If the disk prevents a rewrite, that's logged, and tried again every five seconds while the server runs.
 
 ### Memory
 Set its limit with `STET_MEMORY`, as in `STET_MEMORY=128M`, or by its container's. Add these up:
@@ -215,7 +217,7 @@ Each count of reports is tested once more as it's written out, though that's pro
 - That a flood of `SHARE` and `CUTOFF`, from 2,000 readers over 53 of the largest weeks, loses no reports and cuts off nobody.
 - The loop that receives reports, saves them and closes weeks, including that refused reports are tried again, and that crashes and disk faults count nothing twice.
 - That floods don't stop the server or change a count, within the memory above, beside a full disk, stalled readers and ten years of weeks.
-- That a closed week's reports are erased from the files, even after a crash.
+- That a closed week's reports are erased from the files, even after a crash, and that the order of an open week's is.
 - That readers who stall or flood the server don't cut off others, or keep them waiting. They can still take every slot, and then newcomers get `ERR busy`.
 
 ## What it doesn't protect against

@@ -7,6 +7,7 @@ import server/config
 import server/rules
 import ./backlog { Backlog, Part }
 import ./crowd { MinCrowd }
+import ./erasing { Erasure }
 import ./report
 import ./state { database }
 import ./week { Week }
@@ -27,13 +28,21 @@ pub fn run(socket: net.Socket, min_crowd: MinCrowd) {
   // A sender's address may be forged, so a reply could be aimed at anyone.
   claim never uses Udp except [Udp.receive]
 
-  var backlog = Backlog(), erased_weeks = 0
+  var backlog = Backlog()
+  var erasure: Erasure? = none
   while not tasks.is_canceled() {
     if backlog.weeks() == 0 { close_finished_weeks(min_crowd) }
-    erase_closed_reports(edit erased_weeks)
-    tasks.limit_waits(save_interval, () => receive(socket, edit backlog))
+
+    // Erasing rewrites every closed week, so reports would overflow their socket if they waited.
+    (_, latest) = tasks.all(
+      () => tasks.limit_waits(save_interval, () => receive(socket, edit backlog)),
+      () => erasing.erase_if_due(erasure),
+    )
+    erasure = latest
     save(edit backlog)
   }
+
+  _ = tasks.uncanceled(save_timeout, erasing.erase)
 }
 
 // The sender's address is discarded here, and nothing is sent back.
@@ -156,18 +165,4 @@ fn close_finished_weeks(min_crowd: MinCrowd) {
 fn close_week(min_crowd: MinCrowd) {
   closed = database.change(rules.no_caller(), (draft, tx) => draft.close_week(tx.now, min_crowd))
   if closed is some(week) { Log.line("closed week {week.name()}") }
-}
-
-// Closing a week leaves its reports in the store's files until they're rewritten. `erased_weeks` is
-// how many weeks that's known to have been done for. It starts at 0 in each run, since the last one
-// may have crashed just after closing a week.
-fn erase_closed_reports(edit erased_weeks: Int) {
-  closed_weeks = database.state().closed.size()
-  if closed_weeks == erased_weeks { return }
-
-  database.erase_removed_data() catch e {
-    return Log.line("couldn't erase a closed week's reports, and will try again: {e}")
-  }
-
-  erased_weeks = closed_weeks
 }

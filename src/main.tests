@@ -539,7 +539,8 @@ test "whatever came before, the files name each kind once, as soon as the disk a
 ) {
   set_time_limit(120s)
   with_server(() => {
-    var kinds = Set<Text>()
+    var kinds = Set.of<Text>(["987.652"])
+    send_one_by_one(kinds.keys())
     for (minors, occasion, is_disk_full) in stretches {
       apps = minors.map(minor => "987.65{minor}")
       send_one_by_one(apps)

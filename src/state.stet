@@ -102,6 +102,14 @@ pub fn State.count_all(edit self, counts: Map<(Week, Report), Size>) -> Int {
   refused
 }
 
+// Saves the first count again, as it is.
+pub fn State.touch(edit self) {
+  claim every key: (Week, Report) { @open.row(key) == (old self).open.row(key) }
+
+  key = @open.all().limit(1).keys().first() else return
+  if @open.get(key) is some(size) { @open.put(key, size) }
+}
+
 spec fn State.size_of(self, key: (Week, Report)) -> Int { @open.row(key) else 0 }
 
 spec fn State.is_full(self, week: Week) -> Bool { @open.count_in(:under(week)) >= max_groups }
