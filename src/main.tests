@@ -326,6 +326,41 @@ test "a shutdown saves the reports that are waiting" {
   })
 }
 
+test "a shutdown says how many reports a full disk refused, and fails" {
+  with_server(() => {
+    send(android, 100)
+    wait_for_save()
+    since = checkpoint()
+    set_disk_fault(:full)
+    send(iphone, 20)
+    wait(each(0s, 6s))
+    send_sigterm()
+    expect since.exit_codes() == [1] and since.was_logged("20 reports weren't saved")
+    set_disk_fault(:ok)
+    start([])
+    end_week()
+    expect total() == 100
+  })
+}
+
+test "a shutdown succeeds if the refused reports have been saved since" {
+  with_server(() => {
+    send(android, 100)
+    wait_for_save()
+    since = checkpoint()
+    set_disk_fault(:full)
+    send(iphone, 20)
+    wait_for_save()
+    set_disk_fault(:ok)
+    wait_for_save()
+    send_sigterm()
+    expect since.exit_codes() == [0]
+    start([])
+    end_week()
+    expect total() == 120
+  })
+}
+
 test "weeks that ended while the server was off are closed when it starts" {
   with_server(() => {
     send(android, 10)
