@@ -361,6 +361,38 @@ test "a shutdown succeeds if the refused reports have been saved since" {
   })
 }
 
+// Returns the number in a line such as "stopping, but 20 reports weren't saved", or 0.
+fn reports_logged(since: scenarios.Checkpoint, fate: Str) -> Int {
+  since.log_lines()
+    .filter_map(
+      line => line.cut_text("stopping, but ").1?.strip_suffix(" reports {fate}")?.to_int()
+    )
+    .sum()
+}
+
+test "whatever the disk does, a shutdown only succeeds if nothing is lost, and owns up to the rest" {
+  set_time_limit(120s)
+  with_server(() => {
+    send(android, 10)
+    wait_for_save()
+    since = checkpoint()
+    set_disk_fault(each(:full, :error, :error_after(1), :slow(3s), :slow(15s)), optional: true)
+    send(android, 5)
+    wait(each(0s, 5s, 20s))
+    if each(false, true) { set_disk_fault(:ok) }
+    send(android, 3)
+    send_sigterm()
+    (lost, in_doubt) =
+      (reports_logged(since, "weren't saved"), reports_logged(since, "may not have been saved"))
+    expect since.exit_codes() == [Int(lost + in_doubt > 0)]
+
+    set_disk_fault(:ok)
+    start([])
+    end_week()
+    expect total() is some(counted) and 18 - lost - in_doubt <= counted <= 18 - lost
+  })
+}
+
 test "weeks that ended while the server was off are closed when it starts" {
   with_server(() => {
     send(android, 10)
