@@ -1,7 +1,7 @@
 # Notes
 
 ## Open questions
-None.
+- Should a save that was in doubt long before a stop still make that stop exit with 1? It does today, since the server never learns whether those reports were saved. Reports that it dropped, and logged as dropped, don't change the exit code.
 
 ## Rules that must always hold
 1. No published count of reports is above zero and below the minimum crowd size. That goes for cells, totals, mismatched reports and the note on what was withheld.
@@ -23,7 +23,7 @@ None.
 ## Other rules
 - A report belongs to the week in which it arrives, by the server's clock. If the clock is set back into a closed week, reports are dropped and that's logged.
 - A week is published with the minimum crowd that's set when it closes. One that ended while the server was off closes at the next start.
-- Reports are saved every five seconds and at shutdown, so a crash loses the last few. If the disk refuses them they're tried again, and the week waits. If it's unclear whether they were saved, they aren't tried again.
+- Reports are saved every five seconds and at shutdown, so a crash loses the last few. If the disk refuses them they're tried again, and the week waits. If it's unclear whether they were saved, they aren't tried again. A flood is saved 10,000 kinds at a time, so a crash or a fault may lose just part of it.
 - If a crash or the disk stops a closed week's reports from being erased, that's tried again every five seconds, and at each start.
 - The files are rewritten every half hour, even if no report has come since, so that their dates don't show when the last one did.
 - A week holds the first 100,000 different reports to arrive, each any number of times, however the saves fall. After that, new kinds are dropped and that's logged. Reports are told apart as they were sent, so two that both count as device `other` may still be different.

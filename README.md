@@ -14,6 +14,8 @@ That prints `OK 0` until the first week closes, a few seconds after Monday 00:00
 
 Keep the data folder private, since it has the open week's true counts. Its files are rewritten after each start, at a clean stop, when a week closes, and at least once an hour. They then show each kind's count in its week, and not when or in what order reports came. The last hour's order can still show. If the disk prevents a rewrite, that's logged, and tried again every five seconds while the server runs.
 
+SIGTERM or Ctrl-C saves the waiting reports and stops the server. If it stops with reports that it couldn't save, or can't be sure that it saved, it logs how many and exits with 1.
+
 ### Memory
 Set its limit with `STET_MEMORY`, as in `STET_MEMORY=128M`, or by its container's. Add these up:
 
@@ -216,6 +218,7 @@ Each count of reports is tested once more as it's written out, though that's pro
 - Reading totals back from a week's text, including one that the first version closed, and writing out `SHARE`'s lines. That the totals add up to the week's reports is checked on every call.
 - That a flood of `SHARE` and `CUTOFF`, from 2,000 readers over 53 of the largest weeks, loses no reports and cuts off nobody.
 - The loop that receives reports, saves them and closes weeks, including that refused reports are tried again, and that crashes and disk faults count nothing twice.
+- That a stop only exits with 0 if the disk lost none of the waiting reports.
 - That floods don't stop the server or change a count, within the memory above, beside a full disk, stalled readers and ten years of weeks.
 - That a closed week's reports are erased from the files, even after a crash, and that the order of an open week's is.
 - That readers who stall or flood the server don't cut off others, or keep them waiting. They can still take every slot, and then newcomers get `ERR busy`.

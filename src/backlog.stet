@@ -18,6 +18,10 @@ pub fn Backlog.new() -> Backlog { Backlog {} }
 
 pub fn Backlog.weeks(self) -> Size { @batches.size }
 
+pub fn Backlog.reports(self) -> Int {
+  @batches.map((_, batch) => batch.counts.values().sum()).sum()
+}
+
 // Returns false, and adds nothing, if the week has no room for the report. Since that's decided as
 // each one arrives, it doesn't matter when or in what order they're saved.
 pub fn Backlog.add(edit self, week: Week, report: Report, saved: State) -> Bool {

@@ -17,20 +17,52 @@ const save_interval = 5s
 const save_timeout = 10s
 const max_datagram_size = 512
 
+// At a stop, this is long enough to take what's waiting at the socket.
+const last_receive_time = 100ms
+const last_erase_timeout = 20s
+
 // A change takes about 400 bytes of memory for each kind, so a flood is saved in parts.
 const kinds_per_change = 10_000
 
 // How many datagrams weren't added to the backlog, for each reason.
 data Uncounted { malformed: Size = 0, without_room: Size = 0, without_memory: Size = 0 }
 
-// Runs until it's canceled, and then saves what it has.
-pub fn run(socket: net.Socket, min_crowd: MinCrowd) {
+type SocketFailed {}
+
+// Runs until it's canceled, and then saves what it has. Returns false if any reports may not have
+// been saved, or if it had to stop early.
+pub fn run(socket: net.Socket, min_crowd: MinCrowd) -> Bool {
   // A sender's address may be forged, so a reply could be aimed at anyone.
   claim never uses Udp except [Udp.receive]
 
-  var backlog = Backlog()
+  var backlog = Backlog(), in_doubt = 0, has_socket_failed = false
+  collect(socket, min_crowd, edit backlog, edit in_doubt) catch SocketFailed(_) {
+    Log.line("the socket for reports has failed")
+    has_socket_failed = true
+  }
+
+  newly_in_doubt = save(edit backlog)
+  in_doubt += newly_in_doubt
+  unsaved = backlog.reports()
+  if unsaved > 0 { Log.line("stopping, but {unsaved} reports weren't saved") }
+  if in_doubt > 0 {
+    Log.line("stopping, but {in_doubt} reports may not have been saved")
+  }
+
+  // A disk that has just failed may be stalled, and would hold up the stop until it's killed.
+  if unsaved + newly_in_doubt == 0 {
+    _ = tasks.uncanceled(last_erase_timeout, erasing.erase)
+  } else {
+    Log.line("couldn't erase the order of reports from the files, so the next start will")
+  }
+
+  unsaved == 0 and in_doubt == 0 and not has_socket_failed
+}
+
+fn collect(socket: net.Socket, min_crowd: MinCrowd, edit backlog: Backlog, edit in_doubt: Int) {
   var erasure: Erasure? = none
   while not tasks.is_canceled() {
+    in_doubt += save(edit backlog)
     if backlog.weeks() == 0 { close_finished_weeks(min_crowd) }
 
     // Erasing rewrites every closed week, so reports would overflow their socket if they waited.
@@ -39,10 +71,9 @@ pub fn run(socket: net.Socket, min_crowd: MinCrowd) {
       () => erasing.erase_if_due(erasure),
     )
     erasure = latest
-    save(edit backlog)
   }
 
-  _ = tasks.uncanceled(save_timeout, erasing.erase)
+  tasks.uncanceled(last_receive_time, () => receive(socket, edit backlog))
 }
 
 // The sender's address is discarded here, and nothing is sent back.
@@ -53,10 +84,7 @@ fn receive(socket: net.Socket, edit backlog: Backlog) {
     match Udp.receive(socket, edit datagram, max_datagram_size) {
       :ok(_, _) => admit(datagram, Clock.now(), edit backlog, edit uncounted)
       :timed_out | :canceled => return uncounted.log()
-      :refused | :closed | :malformed => {
-        Log.line("the socket for reports has failed")
-        tasks.quit(1)
-      }
+      :refused | :closed | :malformed => fail SocketFailed {}
     }
   }
 }
@@ -104,17 +132,23 @@ fn log_dropped(reports: Int) {
   }
 }
 
-// After a failure, the rest waits for the next turn.
-fn save(edit backlog: Backlog) {
+// After a failure, the rest waits for the next turn. Returns how many reports that left in doubt.
+fn save(edit backlog: Backlog) -> Int {
   while backlog.weeks() > 0 {
+    waiting = backlog.reports()
     tasks.uncanceled(save_timeout, () => save_part(edit backlog)) catch e {
+      in_doubt = waiting - backlog.reports()
       if e.had_no_effect() {
-        return Log.line("couldn't save reports, and will try again: {e}")
+        Log.line("couldn't save reports, and will try again while running: {e}")
+      } else {
+        Log.line("{in_doubt} reports may not have been saved: {e}")
       }
 
-      return Log.line("some reports may not have been saved: {e}")
+      return in_doubt
     }
   }
+
+  0
 }
 
 // The part leaves the backlog, unless it certainly wasn't saved. If that's in doubt, it's better to

@@ -28,7 +28,9 @@ data Options is cli.Cli {
 // The collector isn't the listener's background work, which is stopped if memory runs short.
 fn serve(options: Options) {
   socket = net.listen_udp(options.reports.host, options.reports.port)
-  tasks.cancel_when(() => collector.run(socket, options.min_crowd), () => serve_readers(options))
+  has_stopped_cleanly =
+    tasks.cancel_when(() => collector.run(socket, options.min_crowd), () => serve_readers(options))
+  if not has_stopped_cleanly { tasks.quit(1) }
 }
 
 fn serve_readers(options: Options) {
@@ -54,5 +56,5 @@ pub fn run() {
 }
 
 // The exit code is 2 for a bad option, 3 if the data is in use, 4 if it's damaged, and 1 for any
-// other failure.
+// other failure, such as stopping with reports that may not have been saved.
 fn main() { run() }
