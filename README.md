@@ -225,9 +225,12 @@ Each count of reports is tested once more as it's written out, though that's pro
 
 ## What it doesn't protect against
 - Forged reports. Someone who sends some can subtract them again, and so see a small group. They can also fill a week with made-up kinds, so that real reports are dropped. The week then says that it's incomplete, but not what's missing.
-- Outside knowledge other than the pairs above. A reader who can guess a hidden cell, such as that no x86 phone runs iOS or that `other` is all desktops, or who compares similar weeks, may work out others exactly.
-- Estimates. The totals put bounds on a hidden cell, and knowing how cells and merges are chosen narrows them, since that's never random. That can leave just one value, rarely with a minimum crowd of 10, and often with 2.
+- Outside knowledge other than the pairs above. A reader who can guess a hidden cell, such as that no x86 phone runs iOS or that `other` is all desktops, may work out others exactly, down to one person. The zeros in the weeks on either side can supply that guess.
+- Estimates. The totals put bounds on a hidden cell, and knowing how cells and merges are chosen narrows them, since that's never random. That can leave just one value, rarely with a minimum crowd of 10, and often with 2, which the server accepts without a warning.
 - Knowing that a week was small. One that's withheld had at least one report, since an empty week isn't published.
 - Knowing that some reports were mismatched. Beside a table where a week with none would say `0`, `withheld` means at least one, and that the number would have given away a small group.
-- A wrong clock. If it jumps ahead, the open week is published early and the rest of its reports are dropped.
+- A wrong clock. If it jumps ahead, the open week is published early and the rest of its reports are dropped. A report that's saved meanwhile stays in the files, unpublished, until that date really comes.
+- A stalled or slow disk. Reports that come while a save or a long rewrite waits for it can overflow the socket, and neither the log nor the week says so.
+- Backups. A copy of the data folder keeps the open week's true counts, and perhaps the order of its last hour. A server that's started on the copy publishes that week again, and a reader who has both versions can subtract them. Nor does a rewrite wipe the disk blocks that the files no longer use.
+- One stray report costing a lot of detail. One from a rare system can pull a large version into `other`, and so turn `CUTOFF`'s answer into `none`. One from a rare device can do the same to devices, or withhold a mismatched count of thousands.
 - The network. Reports aren't encrypted, and those who carry them can see who sent them.
