@@ -1,7 +1,7 @@
 # Notes
 
 ## Open questions
-- Should a save that was in doubt long before a stop still make that stop exit with 1? It does today, since the server never learns whether those reports were saved. Reports that it dropped, and logged as dropped, don't change the exit code.
+- Should a save that was in doubt long before a stop still make that stop exit with 1? It does today, and the server doesn't check later whether those reports were saved. Reports that it dropped, and logged as dropped, don't change the exit code.
 
 ## Rules that must always hold
 1. No published count of reports is above zero and below the minimum crowd size. That goes for cells, totals, mismatched reports and the note on what was withheld.

@@ -187,7 +187,7 @@ A large `other` can make it say `none`, since all of those reports could be from
 - Saving a batch counts each of its reports at most once, and only leaves one out if its week is closed or full.
 - A kind that a week holds, whether saved or waiting, is never dropped for want of room in the week. A new kind is only dropped for that if those two make 100,000, given a right tally of them. That the tally stays right across a save is only tested.
 - Counting more reports never stops a week from being full.
-- Reports are kept for another try only if it's certain that they weren't saved.
+- Reports are kept for another try only if their save failed with an error that says it had no effect. A save that runs out of memory says so if the runtime does, which isn't proved.
 
 **Of every change to the saved data,** and checked again as it's made:
 - A closed week is never changed or removed.
