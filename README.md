@@ -10,11 +10,11 @@ Apps send one anonymous UDP report a week, with their version, operating system 
     echo 'crowd1 app=7.3 os=android.14 device=phone.arm64' > /dev/udp/127.0.0.1/7400
     exec 3<>/dev/tcp/127.0.0.1/7401; echo WEEKS >&3; head -1 <&3
 
-That prints `OK 0` until the first week closes, a few seconds after Monday 00:00 UTC.
+That prints `OK 0` until the first week closes, a few seconds after Monday 00:00 UTC. A week that ended while the server was off closes at the next start.
 
 Keep the data folder private, since it has the open week's true counts. Its files are rewritten after each start, at a clean stop, when a week closes, and at least once an hour. They then show each kind's count in its week, and not when or in what order reports came. The last hour's order can still show. If the disk prevents a rewrite, that's logged, and tried again every five seconds while the server runs.
 
-SIGTERM or Ctrl-C saves the waiting reports and stops the server. If it stops with reports that it couldn't save, or can't be sure that it saved, it logs how many and exits with 1.
+SIGTERM or Ctrl-C saves the waiting reports and stops the server. If it stops with reports that it couldn't save, or can't be sure that it saved, it logs how many and exits with 1. A save that was in doubt at any time in the run counts for that, and reports that were logged as dropped don't.
 
 ### Memory
 Set its limit with `STET_MEMORY`, as in `STET_MEMORY=128M`, or by its container's. Add these up:
