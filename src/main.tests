@@ -66,6 +66,24 @@ test "a bad request closes the connection" {
   })
 }
 
+test "a request may have 256 bytes before its line feed" {
+  with_server(() => {
+    (size, expected, is_closed) = each((256, "OK 0\n", false), (257, "ERR bad-request\n", true))
+    reply = write_bytes("reader", "{"WEEKS".pad_end(size)}\n", 1s)
+    expect reply.bytes() == expected and reply.is_closed() == is_closed
+  })
+}
+
+test "a reader who's idle for a minute is disconnected without a word" {
+  with_server(() => {
+    expect write_bytes("reader", "WEEKS\n", 1s).bytes() == "OK 0\n"
+    early = write_bytes("reader", "", 59s)
+    late = write_bytes("reader", "", 2s)
+    expect early.bytes().is_empty() and not early.is_closed()
+    expect late.bytes().is_empty() and late.is_closed()
+  })
+}
+
 test "a shutdown doesn't wait for an idle reader" {
   with_server(() => {
     expect write_bytes("reader", "WEEKS\n", 1s).bytes() == "OK 0\n"
@@ -171,6 +189,15 @@ test "other datagrams aren't counted, answered or copied to the log" {
     end_week()
     expect total() == 10
     expect since.was_logged("weren't reports") and not since.was_logged("secret")
+  })
+}
+
+test "a datagram may have 512 bytes" {
+  with_server(() => {
+    send(android.pad_end(512), 10)
+    send(android.pad_end(513), 5)
+    end_week()
+    expect total() == 10
   })
 }
 
@@ -302,6 +329,21 @@ test "CUTOFF uses the closed weeks that aren't withheld" {
   })
 }
 
+test "one report from a rare system can turn CUTOFF's answer into none" {
+  set_time_limit(120s)
+  (strays, version, figures) =
+    each((0, "android.9", "8000,3000,3000,37.5,37.5"), (1, "none", "8001,0,3001,0.0,37.6"))
+  with_server(() => {
+    send(android, 5000)
+    send("crowd1 app=7.3 os=android.9 device=phone.arm64", 3000)
+    send("crowd1 app=7.3 os=linux.6 device=desktop.x64", strays)
+    end_week()
+    expect ask("CUTOFF android 5 2027-W01 2027-W01") == "OK 1\n{version}\n"
+    expect ask("SHARE os<android.10 2027-W01 2027-W01")
+      == "OK 2\n{samples.header}2027-W01,{figures},\n"
+  })
+}
+
 test "a CUTOFF that's misspelled, or covers too many weeks, is a bad request" {
   with_server(() => {
     for words in [
@@ -358,6 +400,73 @@ test "a shutdown succeeds if the refused reports have been saved since" {
     start([])
     end_week()
     expect total() == 120
+  })
+}
+
+test "a shutdown succeeds though it drops reports for a week that has closed" {
+  with_server(() => {
+    send(android, 10)
+    end_week()
+    since = checkpoint()
+    set_clock("2027-01-07T13:00:00Z")
+    send(android, 12)
+    send_sigterm()
+    expect since.exit_codes() == [0] and since.was_logged("dropped 12 reports")
+    start([])
+    expect total() == 10
+  })
+}
+
+test "a shutdown fails if a save was in doubt, however long before" {
+  with_server(() => {
+    wait_for_save()
+    since = checkpoint()
+    set_disk_fault(:error)
+    send(android, 5)
+    wait_for_save()
+    set_disk_fault(:ok)
+    wait(1m)
+    send(android, 10)
+    wait_for_save()
+    send_sigterm()
+    expect since.exit_codes() == [1]
+    expect since.was_logged("stopping, but 5 reports may not have been saved")
+    expect not since.was_logged("so the next start will")
+  })
+}
+
+// A socket that fails when it's sent the word "break".
+type BreakableUdp {}
+
+BreakableUdp is Udp {
+  forward listen, connect, connect_public, write, write_all, send, send_public, receive_now, reply
+  forward reply_all, close
+
+  fn receive(self, socket: net.Socket, edit into: List<u8>, max_bytes: Int) -> Udp.receive {
+    received = Udp.receive(socket, edit into, max_bytes)
+    if into == "break" { :closed } else { received }
+  }
+}
+
+fn main_with_breakable_socket() -> u8 {
+  with Udp = BreakableUdp {} {
+    run() catch _ { panic("the server didn't start") }
+  }
+
+  0
+}
+
+test "if the socket for reports fails, the server saves what it has, and fails" {
+  scenarios.run(main_with_breakable_socket, settings: addresses.map(word => word[..]), () => {
+    set_clock("2027-01-07T12:00:00Z")
+    since = checkpoint()
+    send(android, 10)
+    send("break")
+    wait(1s)
+    expect since.exit_codes() == [1] and since.was_logged("the socket for reports has failed")
+    start([])
+    end_week()
+    expect total() == 10
   })
 }
 
@@ -434,6 +543,22 @@ test "a clock that was briefly years ahead doesn't stop later weeks" {
     send(android, 10)
     end_week()
     expect ask("WEEKS") == "OK 1\n2027-W01\n" and total() == 10
+  })
+}
+
+test "reports that were saved while the clock was ahead wait until their week is really over" {
+  with_server(() => {
+    move_clock(day * 14)
+    send(android, 12)
+    wait_for_save()
+    move_clock(day * -14)
+    send(android, 10)
+    end_week()
+    expect ask("WEEKS\nGET 2027-W03") == "OK 1\n2027-W01\nERR unpublished\n"
+    end_week()
+    expect ask("GET 2027-W03") == "ERR unpublished\n"
+    end_week()
+    expect total("2027-W01") == 10 and total("2027-W03") == 12
   })
 }
 
