@@ -45,7 +45,7 @@ fn serve_readers(options: Options) {
   if not has_listened { tasks.quit(1) }
 }
 
-// It's apart from main so that test/floods.stet can run it with another clock and disk.
+// It's apart from main so that tests can run it with another clock, disk or socket.
 pub fn run() {
   system.private_file_modes()
   options = cli.read<Options>("crowd-guard")

@@ -1,26 +1,20 @@
 // Runs the built server on real sockets and a real disk, at the largest sizes that it allows. Its
 // clock can't be moved, so this saves last week's reports for it, which it closes as it starts.
-//
-// It runs in an empty folder, with the program's path in PROGRAM and a free port in PORT.
-import exec
 import io
 import net
 import random
-import settings
 import tasks
-import server/rules
 import server/saved_state
 import /src/readers
 import /src/report { Report, is_ruled_out }
 import /src/state { database }
 import /src/totals
 import /src/week { Week }
+import ./driver { Server, Setup, ask_on, check }
+
+// ## The largest week
 
 const rare_version = "987.654"
-
-fn check(holds: Bool, what: Literal) {
-  if not holds { panic(what) }
-}
 
 // Makes as many groups as a week can hold. They give the largest table that there can be, with
 // scattered small and empty cells, and one report has a version that no other has.
@@ -41,62 +35,68 @@ fn largest_week(week: Week) -> Map<(Week, Report), Size> {
   counts
 }
 
-fn save(counts: Map<(Week, Report), Size>) {
-  with saved_state.Store = database.open_in("data") {
-    refused = database.change(rules.no_caller(), (draft, _) => draft.count_all(counts))
-    check(refused == 0, "the week didn't have room")
-    database.close()
-  }
-}
-
-fn is_on_disk(text: Str) -> Bool {
+fn is_on_disk(setup: Setup, text: Str) -> Bool {
   io
-    .walk("data", enter: _ => true)
+    .walk(setup.data_folder(), enter: _ => true)
     .any(entry => entry.stat.kind is :file and io.read(entry.path).contains(text))
 }
 
-fn start(program: Str, port: net.Port, take environment: List<exec.EnvVar> = []) -> exec.Child {
-  address = "127.0.0.1:{port}"
-  command = exec.any_program(program, ["--reports", address, "--readers", address])
-  options = exec.Start { output: :pipe, error: :inherit, settings: environment }
-  :started(server) = exec.start(command, options) else panic("the server didn't start")
-  check(Exec.stream(server, :output)?.next() is not none, "the server didn't start")
-  server
+// A closed week's request, and its reply.
+data ClosedWeek { request: Text, tables: Text }
+
+// Leaves that week closed in the server's folder.
+fn check_largest_week(setup: Setup) -> ClosedWeek {
+  last_week = Week.at(Clock.now() - 24h * 7)
+  counts = largest_week(last_week)
+  setup.save(counts)
+  check(is_on_disk(setup, rare_version), "the test can't see reports on the disk")
+
+  server = Server.start(setup)
+  started = Clock.monotonic()
+  server.wait_until(() => server.ask("WEEKS") != "OK 0\n", "the week didn't close")
+  request = "GET {last_week.name()}"
+  tables = server.ask(request)
+  Console.print("closed after {Clock.monotonic() - started}, with {tables.size} bytes of tables")
+  check_largest_tables(tables, counts)
+
+  app = server.connect_app()
+  for number in 0..200_000 { _ = Udp.write(app, driver.flood_datagram(number)) }
+
+  replies = tasks.map_index(100, _ => server.ask(request))
+  server.check(replies.all(reply => reply == tables), "a closed week changed")
+
+  server.stop()
+  server.check(not is_on_disk(setup, rare_version), "a closed week's reports are still on the disk")
+  ClosedWeek { request, tables }
 }
 
-fn stop(server: exec.Child) {
-  check(exec.stop(server, :term, 20s) is :exited(0), "the server didn't stop cleanly")
+fn check_largest_tables(tables: Str, counts: Map<(Week, Report), Size>) {
+  check(tables.contains("\nreports: {counts.values().sum()}\n"), "the total is wrong")
+  mismatched =
+    counts.map((key, size) => if is_ruled_out(key.1.os, key.1.device) { size } else { 0 }).sum()
+  check(tables.contains(" by device\nmismatched reports: {mismatched}\n"), "mismatched is wrong")
+  check(tables.contains(": {mismatched}\nincomplete: "), "the week doesn't say that it was full")
+  check(tables.contains(" of 5656 cells\n"), "the table isn't the largest that there can be")
+
+  // A session holds the saved text, the reply that's made from it, and up to 64 KB of earlier ones.
+  check(
+    2 * tables.size + (64 << 10) <= readers.options.memory_per_connection,
+    "the listener would admit more readers than fit",
+  )
 }
 
-fn ask(port: net.Port, request: Str) -> Text { ask_on(net.connect("127.0.0.1", port), request) }
-
-fn ask_on(reader: net.Conn, request: Str) -> Text {
-  reader.add("{request}\n".bytes)
-  var reply = ""
-  loop {
-    reply.add((reader.next() else panic("the reply was cut short")).utf8_lossy())
-    (first, rest) = reply.cut('\n')
-    lines = first.strip_prefix("OK ")?.to_int() else 0
-    if rest?.count("\n") == lines { return reply }
-  }
-}
-
-fn flood(port: net.Port) {
-  :ok(socket) = Udp.connect("127.0.0.1", port) else panic("there's no socket for reports")
-  for number in 0..200_000 {
-    _ = Udp.write(socket, "crowd1 app={number / 1000}.{number % 1000} os=other device=other")
-  }
-}
+// ## Readers who stall or flood the server
 
 // Readers who ask for the tables and never read them mustn't use up the memory for everyone else.
-fn check_stalled_readers(program: Str, port: net.Port, request: Str, tables: Str) {
-  server = start(program, port, [exec.EnvVar { name: "STET_MEMORY", value: "48M" }])
-  reader = net.connect("127.0.0.1", port)
+fn check_stalled_readers(setup: Setup, week: ClosedWeek) {
+  ClosedWeek { request, tables } = week
+  server = Server.start(Setup { ..setup, memory: "48M" })
+  reader = server.connect_reader()
   check(ask_on(reader, request) == tables, "a restart changed the tables")
 
   var stalled = List<net.Conn>()
   for _ in 0..400 {
-    stalled.push(net.connect("127.0.0.1", port))
+    stalled.push(server.connect_reader())
 
     // This fails if the server has already said that it's busy.
     _ = Net.write(stalled[stalled.size - 1], "{request}\n".repeat(200))
@@ -104,12 +104,12 @@ fn check_stalled_readers(program: Str, port: net.Port, request: Str, tables: Str
   }
 
   stalled.clear()
-  stop(server)
+  server.stop()
 }
 
 // Sends requests as fast as they're answered, until it's canceled.
-fn keep_busy(port: net.Port) {
-  reader = net.connect("127.0.0.1", port)
+fn keep_busy(server: Server) {
+  reader = server.connect_reader()
   requests = "WEEKS\n".repeat(4000)
   replies_size = ask_on(reader, "WEEKS").size * 4000
   loop {
@@ -122,21 +122,21 @@ fn keep_busy(port: net.Port) {
 }
 
 // Readers who keep the server busy mustn't keep a new one waiting until they stop.
-fn check_busy_readers(program: Str, port: net.Port, request: Str, tables: Str) {
-  server = start(program, port)
+fn check_busy_readers(setup: Setup, week: ClosedWeek) {
+  server = Server.start(setup)
   was_answered = tasks.cancel_when(
     () => {
       _ = tasks.sleep(2s)
-      tasks.limit_waits(10s, () => ask(port, request) == tables) catch _ { false }
+      tasks.limit_waits(10s, () => server.ask(week.request) == week.tables)
     },
     () => {
-      _ = tasks.map_index(400, _ => keep_busy(port) catch _ {
+      _ = tasks.map_index(400, _ => keep_busy(server) catch _ {
         check(tasks.is_canceled(), "a busy reader was cut off")
       })
     },
   )
   check(was_answered, "busy readers kept a new one waiting")
-  stop(server)
+  server.stop()
 }
 
 // ## A flood of SHARE and CUTOFF
@@ -162,26 +162,9 @@ fn widest_week(week: Week, seed: Int) -> Map<(Week, Report), Size> {
   counts
 }
 
-// Closes the 53 weeks before this one, and returns their range as a request spells it.
-fn close_widest_year() -> Text {
-  now = Clock.now()
-  weeks = List.filled_by(53, at => Week.at(now - 24h * 7 * (53 - at)))
-  with saved_state.Store = database.open_in("data") {
-    for seed, week in weeks {
-      counts = widest_week(week, seed)
-      _ = database.change(rules.no_caller(), (draft, _) => draft.count_all(counts))
-      _ = database.change(rules.no_caller(), (draft, tx) => draft.close_week(tx.now, 10))
-    }
-
-    database.close()
-  }
-
-  "{weeks[0].name()} {weeks[52].name()}"
-}
-
 // Returns how many reports the open weeks have, by closing them in a copy of the saved data.
-fn open_reports() -> Int {
-  with saved_state.Store = database.open_in("data") {
+fn open_reports(setup: Setup) -> Int {
+  with saved_state.Store = database.open_in(setup.data_folder()) {
     var saved = copy database.state().value, reports = 0
     database.close()
 
@@ -197,8 +180,8 @@ fn open_reports() -> Int {
 
 // Sends about 4,000 a second. The socket can't hold them all, so some are lost unless the server
 // keeps turning to them.
-fn send_steadily(port: net.Port, reports: Int) {
-  :ok(socket) = Udp.connect("127.0.0.1", port) else panic("there's no socket for reports")
+fn send_steadily(server: Server, reports: Int) {
+  socket = server.connect_app()
   for number in 0..reports {
     check(
       Udp.write(socket, "crowd1 app=7.3 os=other device=other") is :sent,
@@ -209,8 +192,8 @@ fn send_steadily(port: net.Port, reports: Int) {
 }
 
 // Sends requests a hundred at a time and checks their replies, until it's canceled.
-fn keep_asking(port: net.Port, request: Str, expected: Str) {
-  reader = net.connect("127.0.0.1", port)
+fn keep_asking(server: Server, request: Str, expected: Str) {
+  reader = server.connect_reader()
   loop {
     reader.add("{request}\n".repeat(100).bytes)
     var replies = List<u8>()
@@ -222,17 +205,17 @@ fn keep_asking(port: net.Port, request: Str, expected: Str) {
   }
 }
 
-fn check_flood_of_questions(program: Str, port: net.Port) {
-  io.remove_tree("data")
-  year = close_widest_year()
-  server = start(program, port)
+fn check_flood_of_questions(setup: Setup) {
+  weeks = setup.close_weeks_before(Clock.now(), 53, widest_week)
+  year = "{weeks[0].name()} {weeks[52].name()}"
+  server = Server.start(setup)
   requests = [
     "SHARE app<925.120 {year}",
     "CUTOFF app 99 {year}",
     "CUTOFF android 99 {year}",
-    "GET {year.cut(' ').0}",
+    "GET {weeks[0].name()}",
   ]
-  replies = requests.map(request => ask(port, request))
+  replies = requests.map(request => server.ask(request))
   check(replies[0].starts_with("OK 54\n"), "SHARE left out a week")
   check(replies[1] == "OK 1\n948.152\n" and replies[2] == "OK 1\nandroid.929\n", "CUTOFF is wrong")
   check(
@@ -243,65 +226,30 @@ fn check_flood_of_questions(program: Str, port: net.Port) {
   sent = 16_000
   tasks.cancel_when(
     () => {
-      send_steadily(port, sent)
+      send_steadily(server, sent)
       for at, request in requests {
-        reply = tasks.limit_waits(10s, () => ask(port, request))
+        reply = tasks.limit_waits(10s, () => server.ask(request))
         check(reply == replies[at], "a flood changed another reader's reply")
       }
     },
     () => tasks.each_index(
       2000,
-      at => keep_asking(port, requests[at % 3], replies[at % 3]) catch _ {
+      at => keep_asking(server, requests[at % 3], replies[at % 3]) catch _ {
         check(tasks.is_canceled(), "a busy reader was cut off")
       },
     ),
   )
 
-  stop(server)
-  counted = open_reports()
+  server.stop()
+  counted = open_reports(setup)
   Console.print("counted {counted} of {sent} reports during a flood of SHARE and CUTOFF")
   check(counted == sent, "a flood of SHARE and CUTOFF lost reports")
 }
 
 fn main() {
-  program = Env.get("PROGRAM") else panic("PROGRAM isn't set")
-  port = settings.port("PORT") else panic("PORT isn't set")
-  last_week = Week.at(Clock.now() - 24h * 7)
-  counts = largest_week(last_week)
-  save(counts)
-  check(is_on_disk(rare_version), "the test can't see reports on the disk")
-
-  server = start(program, port)
-  started = Clock.monotonic()
-  while ask(port, "WEEKS") == "OK 0\n" {
-    check(Clock.monotonic() - started < 50s, "the week didn't close")
-    _ = tasks.sleep(100ms)
-  }
-
-  request = "GET {last_week.name()}"
-  tables = ask(port, request)
-  Console.print("closed after {Clock.monotonic() - started}, with {tables.size} bytes of tables")
-  check(tables.contains("\nreports: {counts.values().sum()}\n"), "the total is wrong")
-  mismatched =
-    counts.map((key, size) => if is_ruled_out(key.1.os, key.1.device) { size } else { 0 }).sum()
-  check(tables.contains(" by device\nmismatched reports: {mismatched}\n"), "mismatched is wrong")
-  check(tables.contains(": {mismatched}\nincomplete: "), "the week doesn't say that it was full")
-  check(tables.contains(" of 5656 cells\n"), "the table isn't the largest that there can be")
-
-  // A session holds the saved text, the reply that's made from it, and up to 64 KB of earlier ones.
-  check(
-    2 * tables.size + (64 << 10) <= readers.options.memory_per_connection,
-    "the listener would admit more readers than fit",
-  )
-
-  flood(port)
-  replies = tasks.map_index(100, _ => ask(port, request))
-  check(replies.all(reply => reply == tables), "a closed week changed")
-
-  stop(server)
-  check(not is_on_disk(rare_version), "a closed week's reports are still on the disk")
-
-  check_stalled_readers(program, port, request, tables)
-  check_busy_readers(program, port, request, tables)
-  check_flood_of_questions(program, port)
+  setup = Setup { folder: "largest_week" }
+  week = check_largest_week(setup)
+  check_stalled_readers(setup, week)
+  check_busy_readers(setup, week)
+  check_flood_of_questions(Setup { folder: "widest_year" })
 }
