@@ -18,6 +18,8 @@ pub data Setup {
   folder: Text = "server",
   // Servers that run side by side each need a loopback address of their own.
   host: Text = "127.0.0.1",
+  // A script may also use the next few ports after PORT.
+  port_offset: Int = 0,
   memory: Setting? = none,
   environment: List<exec.EnvVar> = [],
   // What to run in place of the built program.
@@ -26,8 +28,9 @@ pub data Setup {
 
 pub type Server { pub readonly setup: Setup, process: exec.Child }
 
-pub fn port() -> net.Port {
-  (settings.port("PORT") catch _ { none }) else panic("PORT isn't set")
+pub fn Setup.port(self) -> net.Port {
+  first = (settings.port("PORT") catch _ { none }) else panic("PORT isn't set")
+  net.Port(Int(first) + @port_offset)
 }
 
 pub fn check(holds: Bool, failure: Literal) {
@@ -43,10 +46,19 @@ pub fn Server.start(setup: Setup = Setup {}) -> Server {
   server
 }
 
+// Starts a server that should refuse to run, and checks how it exits.
+pub fn check_refused(setup: Setup, exit_code: Int) {
+  server = Server.launch(setup)
+  server.check(
+    tasks.limit_waits(20s, () => Exec.wait(server.process)) is :exited(code) and code == exit_code,
+    "a server didn't exit with the right code",
+  )
+}
+
 fn Server.launch(setup: Setup) -> Server {
   io.make_folders("./{setup.folder}")
   built = Env.get("PROGRAM") else panic("PROGRAM isn't set")
-  address = "{setup.host}:{port()}"
+  address = "{setup.host}:{setup.port()}"
   command = exec.any_program(setup.program else "{built}", [
     "--reports",
     address,
@@ -100,7 +112,8 @@ pub fn Server.wait_until(self, is_done: fn() -> Bool, failure: Literal, pause: D
 // ## Apps and readers
 
 pub fn Server.connect_app(self) -> net.Socket {
-  :ok(socket) = Udp.connect(net.any_host(@setup.host), port()) else panic("there's no socket")
+  :ok(socket) =
+    Udp.connect(net.any_host(@setup.host), @setup.port()) else panic("there's no socket")
   socket
 }
 
@@ -109,7 +122,9 @@ pub fn flood_datagram(number: Int) -> Text {
   "crowd1 app={100 + number / 1000}.{number % 1000} os=android.14 device=phone.arm64"
 }
 
-pub fn Server.connect_reader(self) -> net.Conn { net.connect(net.any_host(@setup.host), port()) }
+pub fn Server.connect_reader(self) -> net.Conn {
+  net.connect(net.any_host(@setup.host), @setup.port())
+}
 
 // Sends one request on a new connection, and returns the reply.
 pub fn Server.ask(self, request: Str) -> Text {

@@ -71,7 +71,7 @@ fn large_week(week: Week) -> Map<(Week, Report), Size> {
 fn has_caught_up(server: Server) -> Bool {
   bytes =
     server.setup.host.split('.').map(byte => (byte.to_int() else panic("not an address")).hex(2))
-  address = "{bytes.reversed().join("")}:{Int(driver.port()).hex(4)}".upper_ascii()
+  address = "{bytes.reversed().join("")}:{Int(server.setup.port()).hex(4)}".upper_ascii()
   sockets = io.read("/proc/net/udp") catch _ { panic("the sockets can't be listed") }
   sockets.utf8_lossy()
     .lines()
