@@ -16,6 +16,9 @@ pub type Part = Map<(Week, Report), Size>
 
 pub fn Backlog.new() -> Backlog { Backlog {} }
 
+// A batch stays until `remove` is next called, even if its week had no room for any report.
+pub fn Backlog.is_empty(self) -> Bool { @batches.is_empty() }
+
 pub fn Backlog.weeks(self) -> Size { @batches.size }
 
 pub fn Backlog.reports(self) -> Int {

@@ -57,7 +57,7 @@ test "parts of any size add up to the reports that came" (sent: List<(Bool, u8)>
     expected.get_or_insert(key, 0) += 1
   }
 
-  while backlog.weeks() > 0 {
+  while not backlog.is_empty() {
     part = backlog.next_part(size)
     expect 1 <= part.size <= size
     backlog.remove(part)

@@ -8,12 +8,27 @@ import ./state { database }
 // README.md promises an hour, which leaves time for a slow disk.
 const interval = 30m
 
+const timeout_at_stop = 20s
+
 // When the files were last rewritten. It has both clocks, since the date can be set back, and the
 // steady one stops while the machine sleeps.
-pub type Erasure { closed_weeks: Int, date: Moment, steady_time: MonotonicTime }
+type Erasure { closed_weeks: Int, date: Moment, steady_time: MonotonicTime }
 
-// Returns the latest erasure. A run starts with none, since the one before may have been killed.
-pub fn erase_if_due(last: Erasure?) -> Erasure? {
+pub type Schedule { last: Erasure? }
+
+// An erasure is due at the start of a run, since the one before may have been killed.
+pub fn Schedule.new() -> Schedule { Schedule { last: none } }
+
+// Runs the work, and erases meanwhile if that's due. Returns once both are done.
+pub fn Schedule.erase_during<E>(edit self, work: fn() fails E) fails E {
+  (_, latest) = tasks.all(work, () => erase_if_due(@last))
+  @last = latest
+}
+
+pub fn erase_at_stop() { _ = tasks.uncanceled(timeout_at_stop, erase) }
+
+// Returns the latest erasure.
+fn erase_if_due(last: Erasure?) -> Erasure? {
   if last is some(erasure) and erasure.is_recent() { last } else { erase() }
 }
 
@@ -24,7 +39,7 @@ fn Erasure.is_recent(self) -> Bool {
 }
 
 // Leaves only the closed weeks and each open kind's count in the files, or returns none.
-pub fn erase() -> Erasure? {
+fn erase() -> Erasure? {
   erasure = Erasure {
     closed_weeks: database.state().closed.size(),
     date: Clock.now(),
