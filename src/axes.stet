@@ -2,7 +2,8 @@
 import ./category { Category, is_among, is_mix, label_for }
 import ./crowd { MinCrowd, is_safe }
 import ./merging { Merging, Tally }
-import ./report { Attribute, Group, Report }
+import ./report { Group, Report }
+import ./vocabulary { Attribute }
 import ./sums
 
 pub type Axis {

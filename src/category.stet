@@ -7,13 +7,6 @@ pub type Category = Text
 
 pub const other = "other"
 
-// Returns whether the text is a category, given which families and details there are.
-pub fn is_valid(text: Str, is_family: fn(Str) -> Bool, is_detail: fn(Str) -> Bool) -> Bool {
-  (family, rest) = text.cut('.')
-  detail = rest else return text == other
-  is_family(family) and (detail == other or is_detail(detail))
-}
-
 // Returns whether this is one value, and not a mix of several.
 pub fn is_exact(category: Str) -> Bool {
   claim result == not is_mix(category)

@@ -1,14 +1,14 @@
 // CUTOFF: the newest version that can be required without losing too many reports in any week.
 import ./category { Category }
 import ./percent { Percent }
-import ./report { Attribute, Part }
+import ./vocabulary { Attribute, Code }
 import ./scope { Value }
 import ./selection { Selection }
 import ./share
 import ./totals { Sender, Total, Totals, WeekTotals }
 
 // Whose version would be required.
-pub type Software = app | system(Part)
+pub type Software = app | system(Code)
 
 pub fn Software.parse(word: Str) -> Software? {
   if word == "app" { :app } else { :system(try Attribute.os.parse_family(word)) }

@@ -52,10 +52,10 @@ test "only the largest values and families are listed" {
     == ["150.0", "149.other", "100.other", "other"]
 }
 
-type Part = Int where 0 <= it <= 3
+type Digit = Int where 0 <= it <= 3
 type GroupSize = Int where 1 <= it <= 15
 
-test "every category is a crowd, and no report is lost" (groups: List<(Part, Part, GroupSize)>) {
+test "every category is a crowd, and no report is lost" (groups: List<(Digit, Digit, GroupSize)>) {
   var counts = Tally()
   for (major, minor, size) in groups {
     value = if major == 0 {

@@ -7,6 +7,7 @@ import ./crowd { is_safe, is_small }
 import ./hiding { Floor, Spot }
 import ./report { Group, can_mismatch, is_impossible, is_ruled_out }
 import ./tables { Table }
+import ./vocabulary
 
 // Returns none if the number would give away a small group beside this device table. That would
 // tell a reader of at least one, so where even that is too much, zero is withheld too.
@@ -89,7 +90,7 @@ fn floor(table: Table, mismatched: Int) -> Floor {
 // if the rest of its family has no column.
 fn could_have_any(label: Str, labels: [Category]) -> Bool {
   if label != other { return can_mismatch(label) }
-  report.systems.any(system => can_mismatch(system) and not labels.has("{system}.{other}"))
+  vocabulary.systems.any(system => can_mismatch(system) and not labels.has("{system}.{other}"))
 }
 
 fn hidden_spots(table: Table) -> Set<Spot> {

@@ -1,8 +1,8 @@
 // The values that a reader asks about, and how well a published category fits them.
-import ./report { Attribute, Part }
+import ./vocabulary { Attribute, Code }
 import ./scope { Scope, Value }
 
-pub type Condition = value(Value) | family(Part) | processor(Part) | older_than(Value)
+pub type Condition = value(Value) | family(Code) | processor(Code) | older_than(Value)
 
 pub data Selection { attribute: Attribute, condition: Condition }
 
@@ -61,7 +61,7 @@ pub fn Selection.could_fit(self, scope: Scope) -> Bool {
   claim result == (scope is :anything or any value: Value { scope.has(value) and @fits(value) })
 
   // If any of a family's values fits, it's the one with the wanted detail, or else the first.
-  spec detail: Part = match @condition {
+  spec detail: Code = match @condition {
     :value(wanted) => wanted.detail
     :processor(wanted) => wanted
     :family(_) | :older_than(_) => 0
@@ -80,7 +80,7 @@ pub fn Selection.could_fit(self, scope: Scope) -> Bool {
 }
 
 // Every 6.x is older than 7.0, but one system isn't older than another.
-fn Selection.is_older_family(self, family: Part, version: Value) -> Bool {
+fn Selection.is_older_family(self, family: Code, version: Value) -> Bool {
   @attribute is :app and family < version.family
 }
 

@@ -1,7 +1,7 @@
 // Reads one attribute's totals back from a closed week's text. That's all that's kept of the week,
 // and every version has written it the same way.
 import ./category { Category }
-import ./report { Attribute }
+import ./vocabulary { Attribute }
 import ./scope { Scope, Value }
 import ./state { ClosedWeeks }
 import ./sums
