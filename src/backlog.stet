@@ -1,6 +1,6 @@
 // The reports that have been received, and are waiting to be saved.
 import ./report { Report }
-import ./state { State }
+import ./state { KindCounts, State }
 import ./week { Week }
 
 // Each week has its own batch, so that its memory is freed as soon as that's saved.
@@ -8,11 +8,9 @@ pub type Backlog { batches: Map<Week, Batch> = Map() }
 
 data Batch {
   counts: Map<Report, Size> = Map(),
-  // How many different reports the week has, including the ones that are saved.
+  // How many kinds of report the week has, including the ones that are saved.
   kinds: Int,
 }
-
-pub type Part = Map<(Week, Report), Size>
 
 pub fn Backlog.new() -> Backlog { Backlog {} }
 
@@ -38,12 +36,12 @@ pub fn Backlog.add(edit self, week: Week, report: Report, saved: State) -> Bool 
 
   // Any other is only dropped if that very week is full, which it will then say.
   claim if (old self).agrees_with(saved) {
-    @agrees_with(saved) and (result or @all_kinds(saved, week) >= state.max_groups)
+    @agrees_with(saved) and (result or @all_kinds(saved, week) >= state.max_kinds)
   }
 
   edit batch = @batches.get_or_insert_by(week, () => Batch { kinds: saved.kinds(week) })
   if not batch.counts.has(report) and not saved.holds((week, report)) {
-    if batch.kinds >= state.max_groups { return false }
+    if batch.kinds >= state.max_kinds { return false }
     batch.kinds += 1
   }
 
@@ -52,13 +50,13 @@ pub fn Backlog.add(edit self, week: Week, report: Report, saved: State) -> Bool 
 }
 
 // Returns up to that many of the waiting kinds.
-pub fn Backlog.next_part(self, max_kinds: Int) -> Part {
+pub fn Backlog.next_part(self, limit: Int) -> KindCounts {
   claim every key, times in result { times == @waiting(key) }
 
-  var part = Part()
+  var part = KindCounts()
   for week, batch in @batches {
     for report, times in batch.counts {
-      if part.size >= max_kinds { return part }
+      if part.size >= limit { return part }
       part[(week, report)] = times
     }
   }
@@ -66,7 +64,7 @@ pub fn Backlog.next_part(self, max_kinds: Int) -> Part {
   part
 }
 
-pub fn Backlog.remove(edit self, part: Part) {
+pub fn Backlog.remove(edit self, part: KindCounts) {
   claim every key: (Week, Report) {
     @waiting(key) == if part.has(key) { 0 } else { (old self).waiting(key) }
   }

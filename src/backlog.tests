@@ -15,16 +15,16 @@ fn with_kinds(kinds: Int) -> Backlog {
 
 test "a full batch still counts the reports that it knows" {
   set_time_limit(120s)
-  var backlog = with_kinds(state.max_groups)
-  expect not backlog.add(first_week, kind(state.max_groups), State())
+  var backlog = with_kinds(state.max_kinds)
+  expect not backlog.add(first_week, kind(state.max_kinds), State())
   expect backlog.add(first_week, kind(0), State())
   counts = backlog.batches[first_week].counts
-  expect counts.size == state.max_groups and counts[kind(0)] == 2
+  expect counts.size == state.max_kinds and counts[kind(0)] == 2
 }
 
 test "reports that wait across the end of a week don't crowd out the next week's" {
   set_time_limit(120s)
-  var backlog = with_kinds(each(state.max_groups - 1, state.max_groups))
+  var backlog = with_kinds(each(state.max_kinds - 1, state.max_kinds))
 
   // That week won't be full, so nothing would tell its readers of a report that was dropped.
   for number in [7_003, 987_654] { expect backlog.add(second_week, kind(number), State()) }
@@ -32,8 +32,8 @@ test "reports that wait across the end of a week don't crowd out the next week's
 
 test "the kinds that are saved take up their week's room, and still count" {
   set_time_limit(120s)
-  var saved = State(), backlog = with_kinds(state.max_groups - 1)
-  part = backlog.next_part(each(10, state.max_groups))
+  var saved = State(), backlog = with_kinds(state.max_kinds - 1)
+  part = backlog.next_part(each(10, state.max_kinds))
   expect saved.count_all(part) == 0
   backlog.remove(part)
   for (number, fits) in [
@@ -50,7 +50,7 @@ test "the kinds that are saved take up their week's room, and still count" {
 type PartSize = Int where 1 <= it <= 5
 
 test "parts of any size add up to the reports that came" (sent: List<(Bool, u8)>, size: PartSize) {
-  var backlog = Backlog(), expected = Part(), taken = Part()
+  var backlog = Backlog(), expected = KindCounts(), taken = KindCounts()
   for (is_first, number) in sent {
     key = (if is_first { first_week } else { second_week }, kind(number % 8))
     expect backlog.add(key.0, key.1, State())

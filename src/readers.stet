@@ -7,10 +7,9 @@ import server/listener
 import server/saved_state
 import ./cutoff { Software }
 import ./percent { Percent }
-import ./report { Report }
 import ./selection { Selection }
 import ./share
-import ./state { ClosedWeeks, State, database }
+import ./state { ClosedWeeks, KindCounts, State, database }
 import ./totals
 import ./week { Week, WeekRange }
 
@@ -90,11 +89,8 @@ fn reply(closed: ClosedWeeks, request: Request) -> Text {
 fn listing(lines: Str) -> Text { "OK {lines.count("\n")}\n{lines}" }
 
 // Whichever reports are counted, no reply changes. Nothing calls this: it's here to be proved.
-pub fn open_reports_change_no_reply(
-  edit state: State,
-  counts: Map<(Week, Report), Size>,
-  line: [u8],
-) -> Bool fails nothing {
+pub fn open_reports_change_no_reply(edit state: State, counts: KindCounts, line: [u8]) -> Bool
+    fails nothing {
   claim result
 
   request = parse_request(line) else return true

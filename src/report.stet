@@ -39,7 +39,7 @@ pub fn Report.value(self, attribute: Attribute) -> Str {
   }
 }
 
-// Identical reports, and how many of them came.
+// One kind of report, and how many of them came.
 pub data Group { report: Report, size: Size }
 
 // Reads a datagram such as "crowd1 app=7.3 os=android.14 device=phone.arm64". Returns none if

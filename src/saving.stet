@@ -2,9 +2,9 @@
 import error
 import tasks
 import server/rules
-import ./backlog { Backlog, Part }
+import ./backlog { Backlog }
 import ./losses { Losses }
-import ./state { database }
+import ./state { KindCounts, database }
 
 const save_timeout = 10s
 
@@ -53,7 +53,7 @@ fn save_part(edit backlog: Backlog, edit losses: Losses) {
   losses.add(dropped)
 }
 
-fn count_all(part: Part) -> Losses {
+fn count_all(part: KindCounts) -> Losses {
   // A full week that has dropped every report since the last save leaves a batch with none. That
   // needs no change, so a failing disk can't hold it up.
   if part.is_empty() { return Losses {} }

@@ -6,8 +6,11 @@ import ./publication { Publication }
 import ./report { Group, Report }
 import ./week { Week }
 
-// How many different reports a week may have. Any number of apps may send each one.
-pub const max_groups = 100_000
+// Identical reports are of one kind. Any number of apps may send each of a week's kinds.
+pub const max_kinds = 100_000
+
+// How many reports of each kind came in each week.
+pub type KindCounts = Map<(Week, Report), Size>
 
 pub type ClosedWeeks = store.Table<Week, Publication>
 
@@ -49,40 +52,40 @@ pub State is saved_state.Stored {
 // Returns whether an open week has counted that report before.
 pub fn State.holds(self, key: (Week, Report)) -> Bool { @open.has(key) }
 
-// Returns how many different reports an open week has.
+// Returns how many kinds of report an open week has.
 pub fn State.kinds(self, week: Week) -> Int { @open.count_under(week) }
 
-// Returns false, and counts nothing, if the week has no room for another group, or has closed. It
+// Returns false, and counts nothing, if the week has no room for another kind, or has closed. It
 // can only have closed if the clock was set back.
 fn State.count(edit self, week: Week, report: Report, times: Size) -> Bool {
-  // It adds to that one group, by exactly `times`.
+  // It adds to that one kind's count, by exactly `times`.
   spec was = (old self).open.row((week, report)) else 0
   claim (@open.row((week, report)) else 0) == if result { was + times } else { was }
   claim @open.differs_only_at(old @open, (week, report))
 
   // It only refuses for those two reasons.
   spec has_room = (old self).open.row((week, report)) is not none
-    or (old self).open.count_in(:under(week)) < max_groups
+    or (old self).open.count_in(:under(week)) < max_kinds
   claim result == (has_room and @closed.row(week) is none)
 
   if @closed.has(week) { return false }
   earlier = @open.get((week, report))
-  if earlier is none and @open.count_under(week) >= max_groups { return false }
+  if earlier is none and @open.count_under(week) >= max_kinds { return false }
   @open.put((week, report), (earlier else 0) + times)
   true
 }
 
 // Returns how many reports were refused.
-pub fn State.count_all(edit self, counts: Map<(Week, Report), Size>) -> Int {
+pub fn State.count_all(edit self, counts: KindCounts) -> Int {
   claim @only_counted_since(old self)
 
-  // Each group is counted once or not at all, and nothing else is.
+  // Each kind is counted once or not at all, and nothing else is.
   claim every key: (Week, Report) {
     @size_of(key) == (old self).size_of(key)
       or @size_of(key) == (old self).size_of(key) + (counts.get(key) else 0)
   }
 
-  // A group is only left out if its week is closed or full.
+  // A kind is only left out if its week is closed or full.
   claim every key, times in counts {
     @size_of(key) == (old self).size_of(key) + times or @is_closed_or_full(key.0)
   }
@@ -112,7 +115,7 @@ pub fn State.touch(edit self) {
 
 spec fn State.size_of(self, key: (Week, Report)) -> Int { @open.row(key) else 0 }
 
-spec fn State.is_full(self, week: Week) -> Bool { @open.count_in(:under(week)) >= max_groups }
+spec fn State.is_full(self, week: Week) -> Bool { @open.count_in(:under(week)) >= max_kinds }
 
 spec fn State.is_closed_or_full(self, week: Week) -> Bool {
   @closed.row(week) is not none or @is_full(week)
@@ -151,7 +154,7 @@ pub fn State.close_week(edit self, now: Moment, min_crowd: MinCrowd) -> Week? {
   claim every key: (Week, Report) { result == key.0 or @size_of(key) == (old self).size_of(key) }
 
   week = try @week_to_close(now)
-  is_full = @open.count_under(week) >= max_groups
+  is_full = @open.count_under(week) >= max_kinds
   @closed.insert(week, publication.publish(week, @groups(week), min_crowd, is_full))
   _ = @open.remove_range(:under(week))
   week

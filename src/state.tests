@@ -41,7 +41,7 @@ test "a closed week takes no more reports" {
 test "a full week still counts the reports that it knows, and leaves room for the next" {
   set_time_limit(120s)
   var state = with_reports()
-  for number in 1..max_groups {
+  for number in 1..max_kinds {
     expect state.count(
       first_week,
       Report { ..phone, app: "{100 + number / 1000}.{number % 1000}" },

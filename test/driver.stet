@@ -9,8 +9,7 @@ import settings
 import tasks
 import server/rules
 import server/saved_state
-import /src/report { Report }
-import /src/state { database }
+import /src/state { KindCounts, database }
 import /src/week { Week }
 
 pub data Setup {
@@ -150,7 +149,7 @@ pub fn ask_on(reader: net.Conn, request: Str) -> Text {
 pub fn Setup.data_folder(self) -> Path { "./{@folder}/data" }
 
 // Leaves these reports in their open weeks, for the server to close as it starts.
-pub fn Setup.save(self, counts: Map<(Week, Report), Size>) {
+pub fn Setup.save(self, counts: KindCounts) {
   io.make_folders("./{@folder}")
   with saved_state.Store = database.open_in(@data_folder()) {
     count_all(counts)
@@ -164,7 +163,7 @@ pub fn Setup.close_weeks_before(
   self,
   now: Moment,
   count: Int,
-  reports: fn(Week, Int) -> Map<(Week, Report), Size>,
+  reports: fn(Week, Int) -> KindCounts,
 ) -> List<Week> {
   weeks = List.filled_by(count, at => Week.at(now - 24h * 7 * (count - at)))
   io.make_folders("./{@folder}")
@@ -180,7 +179,7 @@ pub fn Setup.close_weeks_before(
   weeks
 }
 
-fn count_all(counts: Map<(Week, Report), Size>) {
+fn count_all(counts: KindCounts) {
   refused = database.change(rules.no_caller(), (draft, _) => draft.count_all(counts))
   check(refused == 0, "the week didn't have room")
 }

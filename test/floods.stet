@@ -6,6 +6,7 @@ import net
 import random
 import tasks
 import /src/report { Report }
+import /src/state { KindCounts }
 import /src/week { Week }
 import ./driver { Server, Setup }
 import ./steering { Controls }
@@ -57,8 +58,8 @@ fn main() {
 // ## Steps
 
 // Makes a week with about 64 KB of text.
-fn large_week(week: Week) -> Map<(Week, Report), Size> {
-  var counts = Map<(Week, Report), Size>()
+fn large_week(week: Week) -> KindCounts {
+  var counts = KindCounts()
   for row in 0..94 {
     app = "{900 + row / 2}.{["1", "other"][row % 2]}"
     counts[(week, Report { app, os: "android.{100 + row % 50}", device: "other" })] = 10

@@ -7,7 +7,7 @@ import tasks
 import server/saved_state
 import /src/readers
 import /src/report { Report, is_ruled_out }
-import /src/state { database }
+import /src/state { KindCounts, database }
 import /src/totals
 import /src/week { Week }
 import ./driver { Server, Setup, ask_on, check }
@@ -16,13 +16,13 @@ import ./driver { Server, Setup, ask_on, check }
 
 const rare_version = "987.654"
 
-// Makes as many groups as a week can hold. They give the largest table that there can be, with
+// Makes as many kinds as a week can hold. They give the largest table that there can be, with
 // scattered small and empty cells, and one report has a version that no other has.
-fn largest_week(week: Week) -> Map<(Week, Report), Size> {
-  var rng = random.new(1), counts = Map<(Week, Report), Size>()
+fn largest_week(week: Week) -> KindCounts {
+  var rng = random.new(1), counts = KindCounts()
   counts[(week, Report { app: rare_version, os: "other", device: "other" })] = 1
   counts[(week, Report { app: "other", os: "other", device: "other" })] = 10
-  while counts.size < state.max_groups {
+  while counts.size < state.max_kinds {
     is_popular = rng.below(20) == 0
     app = if is_popular { "{rng.below(50)}.0" } else { "{rng.below(980)}.{rng.below(900)}" }
     system = ["android", "ios", "linux", "macos", "windows"][rng.below(5)]
@@ -70,7 +70,7 @@ fn check_largest_week(setup: Setup) -> ClosedWeek {
   ClosedWeek { request, tables }
 }
 
-fn check_largest_tables(tables: Str, counts: Map<(Week, Report), Size>) {
+fn check_largest_tables(tables: Str, counts: KindCounts) {
   check(tables.contains("\nreports: {counts.values().sum()}\n"), "the total is wrong")
   mismatched =
     counts.map((key, size) => if is_ruled_out(key.1.os, key.1.device) { size } else { 0 }).sum()
@@ -143,7 +143,7 @@ fn check_busy_readers(setup: Setup, week: ClosedWeek) {
 
 // Makes the largest tables that there can be, without filling the week. Each seed lists different
 // versions, so that CUTOFF has as many candidates as it can.
-fn widest_week(week: Week, seed: Int) -> Map<(Week, Report), Size> {
+fn widest_week(week: Week, seed: Int) -> KindCounts {
   apps = List.filled_by(50, at => "{900 + at}.{100 + seed}")
     + List.filled_by(50, at => "{900 + at}.other")
   systems = List.filled_by(50, at => "android.{100 + seed * 15 + at}")
@@ -152,7 +152,7 @@ fn widest_week(week: Week, seed: Int) -> Map<(Week, Report), Size> {
   devices = ["phone", "tablet", "desktop"].flat_map(
     form => ["arm32", "arm64", "x86", "x64", "other"].map(processor => "{form}.{processor}")
   )
-  var counts = Map<(Week, Report), Size>()
+  var counts = KindCounts()
   for row, app in apps + ["other"] {
     for os in systems {
       counts[(week, Report { app, os, device: devices[row % devices.size] })] = 1_000_000
