@@ -789,7 +789,7 @@ test "each week's tables are made from the reports that were sent in it" (action
 
     for at, groups in weeks {
       week = Week { year: 2027, number: at + 1 }
-      tables = publication.publish(week, groups, 10).text
+      tables = publication.publish(week, groups, 10, is_full: false).text
       expect ask("GET {week.name()}")
         == if groups.is_empty() {
           "ERR unpublished\n"

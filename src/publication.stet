@@ -21,12 +21,7 @@ pub Publication is store.Row
 
 // The two tables have the same columns, and nothing else in common, so neither says anything about
 // the other's hidden cells. A third table, of app by device, would.
-pub fn publish(
-  week: Week,
-  groups: [Group],
-  min_crowd: MinCrowd,
-  is_full: Bool = false,
-) -> Publication {
+pub fn publish(week: Week, groups: [Group], min_crowd: MinCrowd, is_full: Bool) -> Publication {
   spec reports = groups.sum(group => group.size)
   spec top = "week: {week.name()}\nminimum crowd: {min_crowd}\n"
 

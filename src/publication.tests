@@ -1,8 +1,7 @@
 import random
 import ./reader_model
 import ./report { Report }
-
-const first_week = Week { year: 2027, number: 1 }
+import ./samples { published }
 
 fn group(size: Size, app: Str, os: Str, device: Str) -> Group {
   Group { report: Report { app, os, device }, size }
@@ -20,7 +19,7 @@ test "a week's tables have totals, and say what was withheld" {
     group(6, "6.8", "android.9", "phone.arm32"),
     group(5, "6.1", "android.9", "phone.arm32"),
   ]
-  expect publish(first_week, groups, 10).text == """
+  expect published(groups) == """
     week: 2027-W01
     minimum crowd: 10
     reports: 324
@@ -46,18 +45,17 @@ test "a week's tables have totals, and say what was withheld" {
 
 test "a week with less than a crowd doesn't even give its total" {
   device = each("phone.arm64", "desktop.x64")
-  expect publish(first_week, [group(each(1, 3, 9), "7.3", "ios.18", device)], 10).text
+  expect published([group(each(1, 3, 9), "7.3", "ios.18", device)])
     == "week: 2027-W01\nminimum crowd: 10\nwithheld: everything, as there were too few reports\n"
 }
 
 test "a week with exactly a crowd is published" {
-  expect publish(first_week, [group(10, "7.3", "ios.18", "phone.arm64")], 10).text
-    .contains("reports: 10\n")
+  expect published([group(10, "7.3", "ios.18", "phone.arm64")]).contains("reports: 10\n")
 }
 
 // A week's lines with a minimum crowd of 10, and one space between words.
 fn published_lines(groups: [Group]) -> List<Text> {
-  publish(first_week, groups, 10).text.lines().map(line => line.words().list().join(" "))
+  published(groups).lines().map(line => line.words().list().join(" "))
 }
 
 test "extra cover stops as soon as each small cell has room for a crowd" {
@@ -214,7 +212,7 @@ test "the published text obeys the rules" (
 
 fn check_rules(groups: [Group], min_crowd: MinCrowd) {
   total = groups.sum(group => group.size)
-  text = publish(first_week, groups, min_crowd).text
+  text = published(groups, min_crowd)
   tables = text.split_text("\n\n").list()[1..]
   expect tables.size == if total < min_crowd { 0 } else { 2 }
   for table in tables {
@@ -227,7 +225,7 @@ fn check_rules(groups: [Group], min_crowd: MinCrowd) {
   }
 
   // Nor does it show in which order the reports came.
-  expect publish(first_week, groups.reversed(), min_crowd).text == text
+  expect published(groups.reversed(), min_crowd) == text
 }
 
 // ## The text, compared with the reports
@@ -305,7 +303,7 @@ fn check_figures(groups: [Group], min_crowd: MinCrowd) {
   total = count_where(groups, _ => true)
   if total < min_crowd { return }
 
-  text = publish(first_week, groups, min_crowd).text
+  text = published(groups, min_crowd)
   [summary, app_table, device_table] =
     text.split_text("\n\n").list()[..] else panic("there aren't two tables")
   (by_app, by_os) = check_table(app_table, "app/os", groups, report => report.app)
@@ -355,7 +353,7 @@ fn subsets(size: Int) -> List<List<Int>> {
 }
 
 test "knowing which pairs don't exist doesn't let subtraction find a small group" (seed: Int) {
-  table = publish(first_week, mixed_week(seed), 10).text.split_text("\n\n").list()[2]
+  table = published(mixed_week(seed)).split_text("\n\n").list()[2]
   words = table.lines().map(line => line.words().list())
   (height, width) = (words.size - 3, words[0].size - 2)
 
@@ -471,7 +469,7 @@ test "the count of mismatched reports is withheld just where it would break a ru
   for offset in 0..20 {
     week = tiny_week(seed +% offset)
     for groups in [without_mismatches(week), week] {
-      text = publish(first_week, groups, min_crowd).text
+      text = published(groups, min_crowd)
       word = mismatched_by_hand(device_table_by_hand(text, groups), groups, min_crowd)
       expect text.lines()[4] == "mismatched reports: {word}"
     }
@@ -482,10 +480,10 @@ test "withheld only shows that there was a mismatch where knowing so exposes nob
   min_crowd = each(2, 3)
   for offset in 0..20 {
     groups = tiny_week(seed +% offset)
-    text = publish(first_week, groups, min_crowd).text
+    text = published(groups, min_crowd)
     if not text.contains("mismatched reports: withheld") { continue }
 
-    could_be_none = publish(first_week, without_mismatches(groups), min_crowd).text == text
+    could_be_none = published(without_mismatches(groups), min_crowd) == text
     expect could_be_none or device_table_by_hand(text, groups).can_tell_of(1, min_crowd)
   }
 }

@@ -7,7 +7,7 @@ import ./samples { group, header }
 test "closed weeks are listed in order, and each can be fetched" {
   var closed: ClosedWeeks = store.Table()
   for week in [Week { year: 2027, number: 1 }, Week { year: 2026, number: 53 }] {
-    closed.insert(week, publication.publish(week, [], 10))
+    closed.insert(week, publication.publish(week, [], 10, is_full: false))
   }
 
   expect reply(closed, :list_weeks) == "OK 2\n2026-W53\n2027-W01\n"
@@ -23,7 +23,9 @@ fn closed_weeks(weeks: [List<Group>]) -> ClosedWeeks {
   var closed: ClosedWeeks = store.Table()
   for at, groups in weeks {
     week = Week { year: 2026, number: 50 + at }
-    if not groups.is_empty() { closed.insert(week, publication.publish(week, groups, 10)) }
+    if not groups.is_empty() {
+      closed.insert(week, publication.publish(week, groups, 10, is_full: false))
+    }
   }
 
   closed
@@ -62,7 +64,10 @@ test "a full week's figures are marked as incomplete" {
 
   // One such week is enough, even with no candidate, but only if it's in the range.
   next_week = Week { ..week, number: 51 }
-  closed.insert(next_week, publication.publish(next_week, samples.merged_week(), 10))
+  closed.insert(
+    next_week,
+    publication.publish(next_week, samples.merged_week(), 10, is_full: false),
+  )
   expect ask(closed, "CUTOFF macos 100 2026-W50 2026-W51") == "OK 1\nunknown: incomplete\n"
   expect ask(closed, "CUTOFF android 8 2026-W51 2026-W51") == "OK 1\nandroid.9\n"
 }

@@ -12,8 +12,9 @@ pub fn group(size: Size, values: Str) -> Group {
   Group { report: report.Report { app, os, device }, size }
 }
 
-pub fn published(groups: [Group], is_full: Bool = false, min_crowd: MinCrowd = 10) -> Text {
-  publication.publish(Week { year: 2026, number: 50 }, groups, min_crowd, is_full).text
+// Returns the text of 2027-W01, if it had these reports.
+pub fn published(groups: [Group], min_crowd: MinCrowd = 10, is_full: Bool = false) -> Text {
+  publication.publish(Week { year: 2027, number: 1 }, groups, min_crowd, is_full).text
 }
 
 pub fn merged_week() -> List<Group> {

@@ -127,7 +127,7 @@ const week_long = 24h * 7
 
 test "a closed week can't be replaced or removed" {
   expect not is_allowed(
-    state => state.closed.put(first_week, publication.publish(first_week, [], 10))
+    state => state.closed.put(first_week, publication.publish(first_week, [], 10, is_full: false))
   )
   expect not is_allowed(state => state.closed.remove(first_week))
 }
@@ -141,7 +141,10 @@ test "a week can't be published early" {
 test "a closed week can't have reports" {
   expect not is_allowed(state => state.open.put((first_week, phone), 1))
   expect not is_allowed(
-    state => state.closed.put(second_week, publication.publish(second_week, [], 10)),
+    state => state.closed.put(
+      second_week,
+      publication.publish(second_week, [], 10, is_full: false),
+    ),
     later: week_long,
   )
 }

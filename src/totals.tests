@@ -7,7 +7,7 @@ fn listed(text: Str, attribute: Attribute) -> Text {
 
 test "each attribute's totals are read back from the text" {
   is_full = each(false, true)
-  text = published(merged_week(), is_full)
+  text = published(merged_week(), is_full: is_full)
   expect listed(text, :app) == "6.other 12, 7.9 76, 7.10 200, other 12"
   expect listed(text, :os) == "android.9 26, android.14 200, android.other 12, ios.18 50, other 12"
   expect listed(text, :device)
