@@ -249,43 +249,43 @@ test "once the rows and columns are covered, more is hidden only if subtraction 
 
 // ## A reader who's also told that some cells of the first row hold at least so many
 
-fn bears(rows: [List<Int>], take columns: List<Int>, reports: Int) -> Bool {
+fn can_reveal(rows: [List<Int>], take columns: List<Int>, floor: Int) -> Bool {
   table = protected(rows)
-  can_bear(table.counts, table.hidden, Floor { row: 0, columns, reports }, 10)
+  Pool { counts: table.counts, hidden: table.hidden, row: 0, columns }.can_reveal(floor, 10)
 }
 
 test "a floor may not leave a small group in the cells that are shown" {
   (reports, is_safe) = each((35, true), (34, false), (26, false), (25, true))
-  expect bears([[15, 20, 40]], [0, 1], reports) == is_safe
+  expect can_reveal([[15, 20, 40]], [0, 1], reports) == is_safe
 }
 
 test "a floor may leave a small group that could be a crowd" {
-  expect bears([[15, 20], [50, 1]], [0], 12)
+  expect can_reveal([[15, 20], [50, 1]], [0], 12)
 }
 
 test "a floor may not take a small cell's room" {
   // The 3 can only grow as the 30 shrinks.
   rows: List<List<Int>> = [[30, 20], [3, 20]]
-  expect bears(rows, [0], 23) and not bears(rows, [0], 24)
+  expect can_reveal(rows, [0], 23) and not can_reveal(rows, [0], 24)
 
   // The 20 can make up for it, if that's under the floor too.
-  expect bears(rows, [0, 1], 50)
+  expect can_reveal(rows, [0, 1], 50)
 }
 
 test "a floor may not show that a hidden cell is empty" {
   // The 5s have room among themselves, but the 0 has a report only if the 20 beside it loses one.
   counts = counts_of([[20, 0, 0], [20, 5, 5], [0, 5, 5]])
   hidden = Set.of([(0, 0), (0, 1), (1, 0), (1, 1), (1, 2), (2, 1), (2, 2)])
-  expect can_bear(counts, hidden, Floor { row: 0, columns: [0], reports: 10 }, 10)
-  expect not can_bear(counts, hidden, Floor { row: 0, columns: [0], reports: 20 }, 10)
+  pool = Pool { counts, hidden, row: 0, columns: [0] }
+  expect pool.can_reveal(floor: 10, min_crowd: 10) and not pool.can_reveal(floor: 20, min_crowd: 10)
 }
 
 test "a floor of one may not take the room from a cell that really is a crowd" {
   // The true counts are below the floor, and the 10 has to shrink if the 0 above it grows.
   hidden = Set.of([(0, 0), (0, 1), (0, 2), (1, 0), (1, 1), (1, 2)])
-  (size, is_cramped) = each((10, true), (11, false))
+  (size, is_safe) = each((10, false), (11, true))
   counts = counts_of([[0, 20, 20], [size, 20, 5]])
-  expect is_cramped_by(counts, hidden, Floor { row: 0, columns: [0], reports: 1 }, 10) == is_cramped
+  expect Pool { counts, hidden, row: 0, columns: [0] }.can_reveal_at_least_one(10) == is_safe
 }
 
 test "a floor is refused just where trying every table shows that it gives too much away" (
@@ -302,21 +302,20 @@ test "a floor is refused just where trying every table shows that it gives too m
 
   hidden = protect(counts, 3).hidden
   for columns in subsets(width) {
-    expect is_cramped_by(counts, hidden, Floor { row: 0, columns, reports: 1 }, 3)
-      == reader_model.learns_too_much_from_one(
+    pool = Pool { counts, hidden, row: 0, columns }
+    expect pool.can_reveal_at_least_one(3) != reader_model.learns_too_much_from_one(
+      rows,
+      hidden.keys().sorted(),
+      3,
+      table => columns.sum(column => table[0][column]),
+    )
+    for reports in 1..=columns.sum(column => rows[0][column]) {
+      expect pool.can_reveal(reports, 3) == reader_model.keeps_rule_3(
         rows,
         hidden.keys().sorted(),
         3,
-        table => columns.sum(column => table[0][column]),
+        table => columns.sum(column => table[0][column]) - reports,
       )
-    for reports in 1..=columns.sum(column => rows[0][column]) {
-      expect can_bear(counts, hidden, Floor { row: 0, columns, reports }, 3)
-        == reader_model.keeps_rule_3(
-          rows,
-          hidden.keys().sorted(),
-          3,
-          table => columns.sum(column => table[0][column]) - reports,
-        )
     }
   }
 }

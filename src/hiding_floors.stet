@@ -1,71 +1,73 @@
 // Says whether a finished table stays safe beside one more number, which counts some of the reports
-// in one row. That tells a reader that the cells they could be in hold at least so many.
+// in one row. That gives a reader a floor: the cells they could be in hold at least so many. What
+// those cells hold beyond the floor is spare, and a reader may get that group by subtracting.
 part of hiding
 
-// These cells of one row hold at least this many reports between them.
-pub data Floor { row: Int, columns: List<Int>, reports: Int }
+// A finished table, and the cells of one row that the number's reports could be in.
+pub data Pool { counts: Counts, hidden: Set<Spot>, row: Int, columns: List<Int> }
 
-// Returns how many reports the floor's cells have beyond it, which a reader may get by subtracting.
-fn Floor.spare(self, counts: Counts, guess: Guess) -> Int {
-  claim result == @spare_with(counts, guess.changes)
+// Returns how many reports a guess puts in the pool's cells.
+fn Pool.size(self, guess: Guess = Guess {}) -> Int {
+  claim result == @size_with(guess.changes)
 
-  @columns.sum(column => guess.at(counts, (@row, column))) - @reports
+  @columns.sum(column => guess.at(@counts, (@row, column)))
 }
 
-// Returns whether each small cell could still be a crowd, and so could the spare reports if they're
-// few, and whether each hidden cell that's empty could still have a report.
+// Returns whether a reader may be told the number itself. Each small cell must still have room for
+// a crowd, and so must the spare reports if they're few, and each hidden cell that's empty must
+// have room for a report.
 //
 // That leaves no hidden cell with just one value. A floor can only fix a cell by being the most
 // that the other numbers allow, and what stops its cells from having more is one that's empty.
-pub fn can_bear(counts: Counts, hidden: Set<Spot>, floor: Floor, min_crowd: MinCrowd) -> Bool {
-  proved require 0 <= floor.row < counts.height and every spot in hidden { counts.is_inside(spot) }
-  claim if result { floor.leaves_room(counts, hidden, min_crowd) }
+pub fn Pool.can_reveal(self, floor: Int, min_crowd: MinCrowd) -> Bool {
+  proved require @is_inside_table()
+  claim if result { @leaves_room(floor, min_crowd) }
 
   // With nothing hidden, only the spare reports can stand in its way.
-  claim if hidden.is_empty() and is_safe(floor.spare_in(counts), min_crowd) { result }
+  claim if @hidden.is_empty() and is_safe(@true_size() - floor, min_crowd) { result }
 
-  split = Split(counts, hidden, floor)
-  if is_small(floor.spare(counts, Guess {}), min_crowd) {
-    guess = split.fill_up((counts.height, counts.width), min_crowd)
-    if not fits(counts, hidden, floor, guess) or floor.spare(counts, guess) < min_crowd {
-      return false
-    }
+  split = Split(self, floor)
+  if is_small(@size() - floor, min_crowd) {
+    guess = split.fill_up(split.spare_cell(), target: min_crowd)
+    if not @fits(floor, guess) or @size(guess) - floor < min_crowd { return false }
   }
 
-  hidden.all(spot => {
-    if counts.at(spot) >= min_crowd { return true }
-    guess = split.fill_up(split.place(spot), min_crowd)
-    wanted = if counts.at(spot) == 0 { 1 } else { min_crowd }
-    fits(counts, hidden, floor, guess) and guess.at(counts, spot) >= wanted
+  @hidden.all(spot => {
+    if @counts.at(spot) >= min_crowd { return true }
+    guess = split.fill_up(split.place(spot), target: min_crowd)
+    wanted = if @counts.at(spot) == 0 { 1 } else { min_crowd }
+    @fits(floor, guess) and guess.at(@counts, spot) >= wanted
   })
 }
 
-// Returns whether a floor of one report would leave a hidden cell with just one value, or take the
-// room for a crowd from a hidden cell or from the spare reports. The true counts are only where the
-// search starts, so every table that looks the same to a reader gets the same answer.
-pub fn is_cramped_by(counts: Counts, hidden: Set<Spot>, floor: Floor, min_crowd: MinCrowd) -> Bool {
-  proved require floor.reports == 1
-  proved require 0 <= floor.row < counts.height and every spot in hidden { counts.is_inside(spot) }
+// Returns whether a reader may learn just that the number isn't zero. That floor of one mustn't
+// leave a hidden cell with just one value, or take the room for a crowd from a hidden cell or from
+// the spare reports. The true counts are only where the search starts, so every table that looks
+// the same to a reader gets the same answer.
+pub fn Pool.can_reveal_at_least_one(self, min_crowd: MinCrowd) -> Bool {
+  proved require @is_inside_table()
 
-  without_floor = Split(counts, hidden, Floor { ..floor, reports: 0 })
-  fullest = without_floor.fill_up((counts.height, counts.width), min_crowd + 1)
-  most_spare = floor.spare(counts, fullest)
+  // It's enough to know whether the pool could hold one report and a crowd beside it.
+  without_floor = Split(self, floor: 0)
+  fullest = without_floor.fill_up(without_floor.spare_cell(), target: 1 + min_crowd)
+  most = @size(fullest)
 
-  // The table shows that there can't be such a report.
-  if most_spare < 0 { return false }
+  // The table shows that there can't be such a report, so there's nothing to learn.
+  if most < 1 { return true }
 
   // As above, a floor fixes a cell just when it's the most that the other numbers allow.
-  if most_spare == 0 { return true }
+  if most == 1 { return false }
 
-  // Its cells had room for a crowd, and no more.
-  if most_spare == min_crowd - 1 { return true }
+  // The pool had room for a crowd, and no more.
+  if most == min_crowd { return false }
 
   // The true counts may be below the floor, so this search starts from some that aren't.
-  filled = fullest.applied_to(counts)
-  split = Split(filled, hidden, floor)
-  hidden.any(spot => {
-    split.fill_up(split.place(spot), min_crowd).at(filled, spot) < min_crowd
-      and is_covered(counts, min_crowd, hidden, spot)
+  filled = Pool { ..self, counts: fullest.applied_to(@counts) }
+  split = Split(filled, floor: 1)
+  @hidden.all(spot => {
+    guess = split.fill_up(split.place(spot), target: min_crowd)
+    has_room = guess.at(filled.counts, spot) >= min_crowd
+    has_room or not is_covered(@counts, min_crowd, @hidden, spot)
   })
 }
 
@@ -78,21 +80,18 @@ fn Guess.applied_to(self, counts: Counts) -> Counts {
 
 // Whether a guess agrees with all that a reader is told. The search only proposes one, so a slip
 // there could withhold too much, but never too little.
-fn fits(counts: Counts, hidden: Set<Spot>, floor: Floor, guess: Guess) -> Bool {
-  claim if result { floor.allows(counts, hidden, guess.changes) }
+fn Pool.fits(self, floor: Int, guess: Guess) -> Bool {
+  claim if result { @allows(floor, guess.changes) }
 
-  for row in 0..counts.height {
-    if guess.change_in(counts.row(row)) != 0 { return false }
+  for row in 0..@counts.height {
+    if guess.change_in(@counts.row(row)) != 0 { return false }
   }
 
-  for column in 0..counts.width {
-    if guess.change_in(counts.column(column)) != 0 { return false }
+  for column in 0..@counts.width {
+    if guess.change_in(@counts.column(column)) != 0 { return false }
   }
 
-  floor.spare(counts, guess) >= 0
-    and guess.changes.all(
-      (cell, change) => change == 0 or (hidden.has(cell) and guess.at(counts, cell) >= 0)
-    )
+  @size(guess) >= floor and guess.is_unseen(@counts, @hidden)
 }
 
 fn Guess.change_in(self, line: [Spot]) -> Int {
@@ -101,52 +100,58 @@ fn Guess.change_in(self, line: [Spot]) -> Int {
   line.sum(spot => @changes.get(spot) else 0)
 }
 
-// A table in which the floor is just a cell that can't go below zero, so that the usual search
-// respects it. The rest of the floor's row moves to a new last row, and a new last column lets
-// reports pass between the two:
+// A table in which the spare reports are just a cell that can't go below zero, so that the usual
+// search respects the floor. The rest of the pool's row moves to a new last row, and a new last
+// column lets reports pass between the two:
 //
-//     floor's row    its cells   .          what the rest hold
+//     pool's row     its cells   .          what the rest hold
 //     new row        .           the rest   the spare reports
-type Split { floor: Floor, counts: Counts, hidden: Set<Spot> }
+type Split { pool_row: Int, pool_columns: List<Int>, counts: Counts, hidden: Set<Spot> }
 
-fn Split.new(counts: Counts, hidden: Set<Spot>, floor: Floor) -> Split {
-  claim result.counts.height == counts.height + 1 and result.counts.width == counts.width + 1
+fn Split.new(pool: Pool, floor: Int) -> Split {
+  claim result.counts.height == pool.counts.height + 1
+    and result.counts.width == pool.counts.width + 1
 
-  Counts { height, width, .. } = counts
+  Counts { height, width, .. } = pool.counts
   var split = Split {
-    floor,
+    pool_row: pool.row,
+    pool_columns: pool.columns,
     counts: Counts { height: height + 1, width: width + 1, cells: Map() },
-    hidden: Set.of([(floor.row, width), (height, width)]),
+    hidden: Set(),
   }
 
-  for spot in hidden { split.hidden.add(split.place(spot)) }
+  rest_cell = (pool.row, width)
+  spare_cell = split.spare_cell()
+  split.hidden.extend([rest_cell, spare_cell])
+  for spot in pool.hidden { split.hidden.add(split.place(spot)) }
 
-  for spot, count in counts.cells {
+  for spot, count in pool.counts.cells {
     place = split.place(spot)
     split.counts.cells[place] = count
-    if place != spot {
-      split.counts.cells.get_or_insert((floor.row, width), 0) += count
-    }
+    if place != spot { split.counts.cells.get_or_insert(rest_cell, 0) += count }
   }
 
-  split.counts.cells[(height, width)] = floor.spare(counts, Guess {})
+  split.counts.cells[spare_cell] = pool.size() - floor
   split
 }
 
+// Returns where the spare reports are.
+fn Split.spare_cell(self) -> Spot { (@counts.height - 1, @counts.width - 1) }
+
 // Returns where one of the real table's cells is.
 fn Split.place(self, spot: Spot) -> Spot {
-  is_moved = spot.0 == @floor.row and not @floor.columns.has(spot.1)
+  is_moved = spot.0 == @pool_row and not @pool_columns.has(spot.1)
   if is_moved { (@counts.height - 1, spot.1) } else { spot }
 }
 
 // Moves reports into a place, and returns that as a guess about the real table.
-fn Split.fill_up(self, place: Spot, min_crowd: MinCrowd) -> Guess {
+fn Split.fill_up(self, place: Spot, target: Int) -> Guess {
   proved require @counts.is_inside(place)
 
   var guess = Guess {}
-  for (row, column), change in fill_up(@counts, min_crowd, @hidden, place).changes {
+  for (row, column), change in fill_up(@counts, @hidden, place, target).changes {
     if column == @counts.width - 1 { continue }
-    real_row = if row == @counts.height - 1 { @floor.row } else { row }
+    real_row = if row == @counts.height - 1 { @pool_row } else { row }
     guess.changes.get_or_insert((real_row, column), 0) += change
   }
 
@@ -155,32 +160,35 @@ fn Split.fill_up(self, place: Spot, min_crowd: MinCrowd) -> Guess {
 
 // ## Terms for claims
 
-pub spec fn Floor.spare_in(self, counts: Counts) -> Int {
-  @columns.sum(column => counts.true_count((@row, column))) - @reports
+pub spec fn Pool.is_inside_table(self) -> Bool {
+  0 <= @row < @counts.height and every spot in @hidden { @counts.is_inside(spot) }
 }
 
-spec fn Floor.spare_with(self, counts: Counts, changes: Map<Spot, Int>) -> Int {
-  @columns.sum(column => counts.true_count((@row, column)) + change_at(changes, (@row, column)))
-    - @reports
+pub spec fn Pool.true_size(self) -> Int {
+  @columns.sum(column => @counts.true_count((@row, column)))
+}
+
+spec fn Pool.size_with(self, changes: Map<Spot, Int>) -> Int {
+  @columns.sum(column => @counts.true_count((@row, column)) + change_at(changes, (@row, column)))
 }
 
 // Whether the changed table has the same totals, shows the same cells, and reaches the floor.
-spec fn Floor.allows(self, counts: Counts, hidden: Set<Spot>, changes: Map<Spot, Int>) -> Bool {
-  keeps_totals(changes, counts)
-    and is_out_of_sight(changes, counts, hidden)
-    and @spare_with(counts, changes) >= 0
+spec fn Pool.allows(self, floor: Int, changes: Map<Spot, Int>) -> Bool {
+  keeps_totals(changes, @counts)
+    and is_out_of_sight(changes, @counts, @hidden)
+    and @size_with(changes) >= floor
 }
 
 // Whether a reader who knows the floor can't rule out a crowd in any small group, or a report in
 // any hidden cell.
-pub spec fn Floor.leaves_room(self, counts: Counts, hidden: Set<Spot>, min_crowd: Int) -> Bool {
-  (not (0 < @spare_in(counts) < min_crowd) or any changes: Map<Spot, Int> {
-    @allows(counts, hidden, changes) and @spare_with(counts, changes) >= min_crowd
+pub spec fn Pool.leaves_room(self, floor: Int, min_crowd: Int) -> Bool {
+  (not (0 < @true_size() - floor < min_crowd) or any changes: Map<Spot, Int> {
+    @allows(floor, changes) and @size_with(changes) - floor >= min_crowd
   })
-    and every spot in hidden {
-      count = counts.true_count(spot)
+    and every spot in @hidden {
+      count = @counts.true_count(spot)
       count >= min_crowd or any changes: Map<Spot, Int> {
-        @allows(counts, hidden, changes)
+        @allows(floor, changes)
           and count + change_at(changes, spot) >= if count == 0 { 1 } else { min_crowd }
       }
     }

@@ -196,26 +196,30 @@ fn is_covered(counts: Counts, min_crowd: MinCrowd, hidden: Set<Spot>, spot: Spot
   proved require counts.is_inside(spot)
   claim if result { could_be_a_crowd(counts, hidden, spot, min_crowd) }
 
-  guess = fill_up(counts, min_crowd, hidden, spot)
-  guess.at(counts, spot) >= min_crowd
-    and guess.changes.all(
-      (cell, change) => change == 0 or (hidden.has(cell) and guess.at(counts, cell) >= 0)
-    )
+  guess = fill_up(counts, hidden, spot, target: min_crowd)
+  guess.at(counts, spot) >= min_crowd and guess.is_unseen(counts, hidden)
 }
 
-// Moves reports into a cell until it's a crowd, or no more can come. This is the Edmonds-Karp
-// method for a maximum flow.
-fn fill_up(counts: Counts, min_crowd: MinCrowd, hidden: Set<Spot>, spot: Spot) -> Guess {
+// Whether a guess changes only hidden cells, and takes none below zero.
+fn Guess.is_unseen(self, counts: Counts, hidden: Set<Spot>) -> Bool {
+  claim if result { is_out_of_sight(@changes, counts, hidden) }
+
+  @changes.all((cell, change) => change == 0 or (hidden.has(cell) and @at(counts, cell) >= 0))
+}
+
+// Moves reports into a cell until it has at least the target, or no more can come. This is the
+// Edmonds-Karp method for a maximum flow.
+fn fill_up(counts: Counts, hidden: Set<Spot>, spot: Spot, target: Int) -> Guess {
   proved require counts.is_inside(spot)
   claim keeps_totals(result.changes, counts)
 
   var guess = Guess {}
 
   // Each route brings at least one report.
-  for _ in 0..min_crowd {
+  for _ in 0..target {
     invariant keeps_totals(guess.changes, counts)
 
-    if guess.at(counts, spot) >= min_crowd { break }
+    if guess.at(counts, spot) >= target { break }
     route = shortest_route(counts, hidden, guess, spot) else break
     var near = spot
     for far in route.gainers {
@@ -260,7 +264,7 @@ fn shortest_route(counts: Counts, hidden: Set<Spot>, guess: Guess, spot: Spot) -
     end = route.gainers.last() else spot
     for row in 0..counts.height {
       if has_row[row] { continue }
-      reports = min(route.reports, spare_reports(counts, hidden, guess, (row, end.1)))
+      reports = min(route.reports, movable_reports(counts, hidden, guess, (row, end.1)))
       if reports == 0 { continue }
 
       has_row[row] = true
@@ -269,8 +273,8 @@ fn shortest_route(counts: Counts, hidden: Set<Spot>, guess: Guess, spot: Spot) -
 
         has_column[column] = true
         gainers = route.gainers + [(row, column)]
-        spare = spare_reports(counts, hidden, guess, (spot.0, column))
-        if spare > 0 { return Route { gainers, reports: min(reports, spare) } }
+        movable = movable_reports(counts, hidden, guess, (spot.0, column))
+        if movable > 0 { return Route { gainers, reports: min(reports, movable) } }
         routes.push(Route { gainers, reports })
       }
     }
@@ -279,6 +283,7 @@ fn shortest_route(counts: Counts, hidden: Set<Spot>, guess: Guess, spot: Spot) -
   none
 }
 
-fn spare_reports(counts: Counts, hidden: Set<Spot>, guess: Guess, spot: Spot) -> Int {
+// Only a hidden cell can give up reports unnoticed.
+fn movable_reports(counts: Counts, hidden: Set<Spot>, guess: Guess, spot: Spot) -> Int {
   if hidden.has(spot) { guess.at(counts, spot) } else { 0 }
 }

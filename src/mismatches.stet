@@ -4,7 +4,7 @@
 // reader can subtract their number from those cells, or use it to narrow down the hidden ones.
 import ./category { Category, other }
 import ./crowd { is_safe, is_small }
-import ./hiding { Floor, Spot }
+import ./hiding { Pool, Spot }
 import ./report { Group, can_mismatch, is_impossible, is_ruled_out }
 import ./tables { Table }
 import ./vocabulary
@@ -25,43 +25,36 @@ pub fn publishable_count(groups: [Group], table: Table) -> Int? {
   claim if result is some(number) { number == truth and is_safe(number, table.min_crowd) }
 
   // Zero is given unless the table has to leave open that there were none.
-  claim if truth == 0 { (result is none) == is_one_too_many(groups, table) }
+  claim if truth == 0 {
+    (result is none)
+      == (table.rows.categories.has("other")
+        and not pool_of(groups, table).can_reveal_at_least_one(table.min_crowd))
+  }
 
   // A number doesn't help a reader to find a small group in the table.
   claim if result is some(number) and number > 0 {
-    floor(table, number).leaves_room(
-      tables.tabulate(table.rows, table.columns, groups),
-      hidden_spots(table),
-      table.min_crowd,
-    )
+    pool_of(groups, table).leaves_room(number, table.min_crowd)
   }
 
   // If the table hides nothing, it's given unless it or what it leaves over is a small group.
   claim if result is none and truth >= table.min_crowd and hidden_spots(table).is_empty() {
-    counts = tables.tabulate(table.rows, table.columns, groups)
-    not is_safe(floor(table, count(groups)).spare_in(counts), table.min_crowd)
+    not is_safe(pool_of(groups, table).true_size() - truth, table.min_crowd)
   }
 
   mismatched = count(groups)
-  if mismatched == 0 {
-    return if is_one_too_many(groups, table) { none } else { 0 }
-  }
-
   if is_small(mismatched, table.min_crowd) { return none }
 
-  counts = tables.tabulate(table.rows, table.columns, groups)
-  has_room = hiding.can_bear(counts, hidden_spots(table), floor(table, mismatched), table.min_crowd)
-  if has_room { mismatched } else { none }
-}
+  // With no row for them, the table itself shows that there were none.
+  if mismatched == 0 and not table.rows.categories.has(other) { return 0 }
 
-// Returns whether it would give too much away to know of at least one.
-fn is_one_too_many(groups: [Group], table: Table) -> Bool {
-  proved require table.rows.divides(groups, table.min_crowd)
-  proved require table.columns.divides(groups, table.min_crowd)
+  pool = pool_of(groups, table)
+  can_reveal = if mismatched == 0 {
+    pool.can_reveal_at_least_one(table.min_crowd)
+  } else {
+    pool.can_reveal(mismatched, table.min_crowd)
+  }
 
-  if not table.rows.categories.has(other) { return false }
-  counts = tables.tabulate(table.rows, table.columns, groups)
-  hiding.is_cramped_by(counts, hidden_spots(table), floor(table, 1), table.min_crowd)
+  if can_reveal { mismatched } else { none }
 }
 
 fn count(groups: [Group]) -> Int {
@@ -72,17 +65,21 @@ fn count(groups: [Group]) -> Int {
   })
 }
 
-// Returns what the number tells a reader about the table's cells.
-fn floor(table: Table, mismatched: Int) -> Floor {
+// Returns the table's true counts and hidden cells, and where a mismatched report could be.
+fn pool_of(groups: [Group], table: Table) -> Pool {
+  proved require table.rows.divides(groups, table.min_crowd)
+  proved require table.columns.divides(groups, table.min_crowd)
+  claim identical(result.counts, tables.tabulate(table.rows, table.columns, groups))
+  claim identical(result.hidden, hidden_spots(table))
   claim 0 <= result.row < table.rows.categories.size
     and table.rows.categories[result.row] == "other"
-  claim result.reports == mismatched
 
   labels = table.columns.categories
-  Floor {
+  Pool {
+    counts: tables.tabulate(table.rows, table.columns, groups),
+    hidden: hidden_spots(table),
     row: table.rows.categories.find(other) else panic("mismatched reports count as other"),
     columns: List.filled_by(labels.size, at => at).filter(at => could_have_any(labels[at], labels)),
-    reports: mismatched,
   }
 }
 
