@@ -2,6 +2,7 @@ import random
 import ./reader_model
 import ./report { Report }
 import ./samples { published }
+import ./table_reader { PrintedTable, read_tables }
 
 fn group(size: Size, app: Str, os: Str, device: Str) -> Group {
   Group { report: Report { app, os, device }, size }
@@ -187,10 +188,7 @@ fn sample_group(app: Pick, os: Pick, device: Pick, size: GroupSize) -> Group {
   )
 }
 
-// The last item of a row or a column is its total.
-fn check_line(line: [Int?], min_crowd: Int) {
-  total = line[line.size - 1] else panic("a total is hidden")
-  cells = line[..line.size - 1]
+fn check_line(cells: [Int?], total: Int, min_crowd: Int) {
   hidden_cells = cells.count(cell => cell is none)
   remainder = total - cells.sum(cell => cell else 0)
   expect total >= min_crowd
@@ -213,15 +211,19 @@ test "the published text obeys the rules" (
 fn check_rules(groups: [Group], min_crowd: MinCrowd) {
   total = groups.sum(group => group.size)
   text = published(groups, min_crowd)
-  tables = text.split_text("\n\n").list()[1..]
+  tables = read_tables(text)
   expect tables.size == if total < min_crowd { 0 } else { 2 }
   for table in tables {
-    lines = table.lines()
-    rows = lines[1..lines.size - 1].map(line => line.words().list()[1..].map(word => word.to_int()))
-    expect rows.last()?.last() == some(some(total))
-    for row in rows { check_line(row, min_crowd) }
+    expect table.total == total
+    for row, row_total in table.row_totals { check_line(table.cells[row], row_total, min_crowd) }
 
-    for column in 0..rows[0].size { check_line(rows.map(row => row[column]), min_crowd) }
+    for column, column_total in table.column_totals {
+      check_line(table.column(column), column_total, min_crowd)
+    }
+
+    for totals in [table.row_totals, table.column_totals] {
+      check_line(totals.map(count => some(count)), total, min_crowd)
+    }
   }
 
   // Nor does it show in which order the reports came.
@@ -250,41 +252,37 @@ fn count_where(groups: [Group], is_counted: fn(Report) -> Bool) -> Int {
   groups.filter(group => is_counted(group.report)).sum(group => group.size)
 }
 
-// Checks every figure in a table, and its note. Returns how many reports are in merged rows, and
-// how many in merged columns.
-fn check_table(
-  table: Str,
-  name: Str,
+// Returns how many reports belong in each cell of a table, whether or not it shows them.
+fn true_cells(
+  table: PrintedTable,
   groups: [Group],
   row_value: fn(Report) -> Text,
-) -> (Int, Int) {
-  lines = table.lines()
-  words = lines[..lines.size - 1].map(line => line.words().map(word => "{word}"))
-  columns = copy words[0][1..words[0].size - 1]
-  rows = words[1..words.size - 1].map(line => line[0])
-  expect words[0] == [name] + columns + ["total"]
+) -> List<List<Int>> {
+  table.rows.map(row => table.columns.map(column => count_where(groups, report => {
+    label_for(row_value(report), table.rows) == row
+      and label_for(report.os, table.columns) == column
+  })))
+}
 
-  var hidden_cells = 0, hidden_reports = 0
-  for row, row_label in rows + ["total"] {
-    line = words[row + 1]
-    expect line[0] == row_label and line.size == columns.size + 2
-    for column, column_label in columns + ["total"] {
-      count = count_where(groups, report => {
-        (row_label == "total" or label_for(row_value(report), rows) == row_label)
-          and (column_label == "total" or label_for(report.os, columns) == column_label)
-      })
-
-      if line[column + 1] == "*" {
-        hidden_cells += 1
-        hidden_reports += count
-      } else {
-        expect line[column + 1] == "{count}"
-      }
-    }
+// Checks every figure in a table, and its note. Returns how many reports are in merged rows, and
+// how many in merged columns.
+fn check_table(table: PrintedTable, groups: [Group], row_value: fn(Report) -> Text) -> (Int, Int) {
+  PrintedTable { rows, columns, .. } = table
+  truth = true_cells(table, groups, row_value)
+  for row, line in table.cells {
+    for column, cell in line { expect cell is none or cell == truth[row][column] }
   }
 
-  expect lines[lines.size - 1]
-    == "hidden: {hidden_reports} reports, in {hidden_cells} of {rows.size * columns.size} cells"
+  expect table.row_totals
+    == rows.map(row => count_where(groups, report => label_for(row_value(report), rows) == row))
+  expect table.column_totals
+    == columns.map(column => count_where(groups, report => label_for(report.os, columns) == column))
+  expect table.total == count_where(groups, _ => true)
+
+  hidden = table.hidden_spots()
+  hidden_reports = hidden.sum(((row, column)) => truth[row][column])
+  expect table.note
+    == "hidden: {hidden_reports} reports, in {hidden.size} of {rows.size * columns.size} cells"
   (
     count_where(groups, report => label_for(row_value(report), rows).contains("other")),
     count_where(groups, report => label_for(report.os, columns).contains("other")),
@@ -304,17 +302,17 @@ fn check_figures(groups: [Group], min_crowd: MinCrowd) {
   if total < min_crowd { return }
 
   text = published(groups, min_crowd)
-  [summary, app_table, device_table] =
-    text.split_text("\n\n").list()[..] else panic("there aren't two tables")
-  (by_app, by_os) = check_table(app_table, "app/os", groups, report => report.app)
-  (by_device, by_os_again) = check_table(device_table, "device/os", groups, counted_device)
+  tables = read_tables(text)
+  expect tables.map(table => table.name) == ["app/os", "device/os"]
+  (by_app, by_os) = check_table(tables[0], groups, report => report.app)
+  (by_device, by_os_again) = check_table(tables[1], groups, counted_device)
   expect by_os_again == by_os
   mismatched = count_where(groups, report => is_listed_pair(report.os, report.device))
 
   // When it may be withheld is tested below, on weeks that are small enough for that.
-  is_withheld = (mismatched > 0 or device_table.contains("\nother "))
+  is_withheld = (mismatched > 0 or tables[1].rows.has("other"))
     and text.contains("mismatched reports: withheld")
-  expect summary == """
+  expect text.cut_text("\n\n").0 == """
     week: 2027-W01
     minimum crowd: {min_crowd}
     reports: {total}
@@ -353,37 +351,30 @@ fn subsets(size: Int) -> List<List<Int>> {
 }
 
 test "knowing which pairs don't exist doesn't let subtraction find a small group" (seed: Int) {
-  table = published(mixed_week(seed)).split_text("\n\n").list()[2]
-  words = table.lines().map(line => line.words().list())
-  (height, width) = (words.size - 3, words[0].size - 2)
+  table = read_tables(published(mixed_week(seed)))[1]
 
-  // What the reader knows of each cell. The totals come last.
-  known = words[1..height + 2].map(line => List.filled_by(width + 1, column => {
-    if is_listed_pair(words[0][column + 1], line[0]) { some(0) } else { line[column + 1].to_int() }
-  }))
-
-  left_in_row = known.map(line => (line[width] else 0) - line[..width].sum(cell => cell else 0))
-  left_in_column = List.filled_by(
-    width,
-    column => (known[height][column] else 0) - known[..height].sum(line => line[column] else 0),
-  )
-  for rows in subsets(height) {
-    // A column can be subtracted if all of its unknown cells are in these rows.
-    inside = List
-      .filled_by(width, column => column)
-      .filter(
-        column => known.count(line => line[column] is none)
-          == rows.count(row => known[row][column] is none)
-      )
-    for chosen in subsets(inside.size) {
-      left = rows.sum(row => left_in_row[row]) - chosen.sum(at => left_in_column[inside[at]])
-      expect left == 0 or left >= 10
+  // The table already shows all that those pairs could tell a reader.
+  for row, device in table.rows {
+    for column, os in table.columns {
+      if is_listed_pair(os, device) { expect table.cells[row][column] == 0 }
     }
   }
 
-  for line in words[1..height + 1] {
-    for column in 1..=width {
-      if is_listed_pair(words[0][column], line[0]) { expect line[column] == "0" }
+  columns = List.filled_by(table.columns.size, column => column)
+  left_in_row = List.filled_by(
+    table.rows.size,
+    row => table.row_totals[row] - table.cells[row].sum(cell => cell else 0),
+  )
+  left_in_column = columns.map(
+    column => table.column_totals[column] - table.column(column).sum(cell => cell else 0)
+  )
+  hidden = table.hidden_spots()
+  for rows in subsets(table.rows.size) {
+    // A column can be subtracted if all of its hidden cells are in these rows.
+    inside = columns.filter(column => hidden.all(spot => spot.1 != column or rows.has(spot.0)))
+    for chosen in subsets(inside.size) {
+      left = rows.sum(row => left_in_row[row]) - chosen.sum(at => left_in_column[inside[at]])
+      expect left == 0 or left >= 10
     }
   }
 }
@@ -415,18 +406,10 @@ fn DeviceTable.could_mismatch(self, guess: reader_model.Grid) -> Int {
 }
 
 fn device_table_by_hand(text: Str, groups: [Group]) -> DeviceTable {
-  table = text.split_text("\n\n").list()[2]
-  words = table.lines().map(line => line.words().map(word => "{word}"))
-  columns = copy words[0][1..words[0].size - 1]
-  rows = words[1..words.size - 2].map(line => line[0])
-  truth = rows.map(row => columns.map(column => count_where(groups, report => {
-    label_for(counted_device(report), rows) == row and label_for(report.os, columns) == column
-  })))
-
-  hidden = List
-    .filled_by(rows.size * columns.size, at => (at / columns.size, at % columns.size))
-    .filter(((row, column)) => words[row + 1][column + 1] == "*")
-
+  table = read_tables(text)[1]
+  PrintedTable { rows, columns, .. } = table
+  truth = true_cells(table, groups, counted_device)
+  hidden = table.hidden_spots()
   if not rows.has("other") { return DeviceTable { truth, hidden, places: [] } }
 
   // They're all in the last row, where a reader would look for these systems.

@@ -3,6 +3,7 @@ import server/store
 import ./publication
 import ./report { Group }
 import ./samples { group, header }
+import ./table_reader { read_tables }
 
 test "closed weeks are listed in order, and each can be fetched" {
   var closed: ClosedWeeks = store.Table()
@@ -155,15 +156,12 @@ fn draw_week(edit rng: random.Rng) -> List<Senders> {
 }
 
 // Returns an attribute's categories and their totals, or nothing if the week has no tables.
-fn totals_by_hand(tables: Str, attribute: Str) -> List<(Text, Int)> {
-  table = tables.split_text("\n\n").get(if attribute == "app" { 1 } else { 2 }) else return []
-  words = table.lines().map(line => line.words().list())
-  (bottom, right) = (words.size - 2, words[0].size - 1)
-  List.filled_by(if attribute == "os" { right - 1 } else { bottom - 1 }, at => {
-    name = if attribute == "os" { words[0][at + 1] } else { words[at + 1][0] }
-    total = if attribute == "os" { words[bottom][at + 1] } else { words[at + 1][right] }
-    ("{name}", total.to_int() else panic("a total is hidden"))
-  })
+fn totals_by_hand(text: Str, attribute: Str) -> List<(Text, Int)> {
+  tables = read_tables(text)
+  table = tables.get(if attribute == "app" { 0 } else { 1 }) else return []
+  names = if attribute == "os" { table.columns } else { table.rows }
+  counts = if attribute == "os" { table.column_totals } else { table.row_totals }
+  List.filled_by(names.size, at => (names[at], counts[at]))
 }
 
 // Returns the week's reports, and the least and most of them that fit.
