@@ -1,5 +1,5 @@
 import random
-import ./reader_model
+import ./reader_model { subsets }
 
 fn counts_of(rows: [List<Int>], ruled_out: [Spot] = []) -> Counts {
   var counts = Counts {
@@ -174,12 +174,6 @@ test "no small cell can be read or worked out" (height: Side, width: Side, sampl
     remainder = totals[at] - line.sum(cell => cell else 0)
     expect if hidden_cells == 0 { remainder == 0 } else { hidden_cells >= 2 and remainder >= 10 }
   }
-}
-
-// Every choice among a table's rows, or among its columns.
-fn subsets(size: Side) -> List<List<Int>> {
-  positions = List.filled_by(size, at => at)
-  List.filled_by(1 << size, bits => positions.filter(at => ((bits >> at) & 1) == 1))
 }
 
 // Makes a table whose cells are empty, tiny or crowds, so that few reports may link hidden blocks.

@@ -1,24 +1,20 @@
 import random
-import ./reader_model
+import ./reader_model { subsets }
 import ./report { Report }
-import ./samples { published }
+import ./samples { group, published }
 import ./table_reader { PrintedTable, read_tables }
-
-fn group(size: Size, app: Str, os: Str, device: Str) -> Group {
-  Group { report: Report { app, os, device }, size }
-}
 
 test "a week's tables have totals, and say what was withheld" {
   groups = [
-    group(120, "7.3", "android.14", "phone.arm64"),
-    group(15, "7.3", "android.14", "tablet.arm64"),
-    group(30, "7.3", "android.9", "phone.arm32"),
-    group(80, "7.3", "ios.18", "phone.arm64"),
-    group(25, "7.2", "android.14", "phone.arm64"),
-    group(3, "7.2", "android.9", "phone.arm32"),
-    group(40, "7.2", "ios.18", "tablet.arm64"),
-    group(6, "6.8", "android.9", "phone.arm32"),
-    group(5, "6.1", "android.9", "phone.arm32"),
+    group(120, "7.3 android.14 phone.arm64"),
+    group(15, "7.3 android.14 tablet.arm64"),
+    group(30, "7.3 android.9 phone.arm32"),
+    group(80, "7.3 ios.18 phone.arm64"),
+    group(25, "7.2 android.14 phone.arm64"),
+    group(3, "7.2 android.9 phone.arm32"),
+    group(40, "7.2 ios.18 tablet.arm64"),
+    group(6, "6.8 android.9 phone.arm32"),
+    group(5, "6.1 android.9 phone.arm32"),
   ]
   expect published(groups) == """
     week: 2027-W01
@@ -46,12 +42,12 @@ test "a week's tables have totals, and say what was withheld" {
 
 test "a week with less than a crowd doesn't even give its total" {
   device = each("phone.arm64", "desktop.x64")
-  expect published([group(each(1, 3, 9), "7.3", "ios.18", device)])
+  expect published([group(each(1, 3, 9), "7.3 ios.18 {device}")])
     == "week: 2027-W01\nminimum crowd: 10\nwithheld: everything, as there were too few reports\n"
 }
 
 test "a week with exactly a crowd is published" {
-  expect published([group(10, "7.3", "ios.18", "phone.arm64")]).contains("reports: 10\n")
+  expect published([group(10, "7.3 ios.18 phone.arm64")]).contains("reports: 10\n")
 }
 
 // A week's lines with a minimum crowd of 10, and one space between words.
@@ -63,7 +59,7 @@ test "extra cover stops as soon as each small cell has room for a crowd" {
   sizes = [[5, 5, 2, 20], [5, 5, 3, 20], [20, 20, 5, 5], [20, 20, 5, 5]]
   groups = List.filled_by(
     16,
-    at => group(sizes[at / 4][at % 4], "7.{at / 4}", "android.{11 + at % 4}", "phone.arm64"),
+    at => group(sizes[at / 4][at % 4], "7.{at / 4} android.{11 + at % 4} phone.arm64"),
   )
   expect published_lines(groups)[7..13] == [
     "7.0 * * * 20 32",
@@ -87,9 +83,9 @@ test "a cell that everyone knows is empty isn't used as cover" {
   // No desktop runs Android, so if that cell were cover, 51 phones less 50 Androids would give
   // the 1.
   lines = published_lines([
-    group(50, "7.3", "android.14", "phone.arm64"),
-    group(20, "7.3", "linux.6", "desktop.x64"),
-    group(1, "7.3", "linux.6", "phone.arm64"),
+    group(50, "7.3 android.14 phone.arm64"),
+    group(20, "7.3 linux.6 desktop.x64"),
+    group(1, "7.3 linux.6 phone.arm64"),
   ])
   expect device_rows(lines)
     == ["phone.arm64 * * 51", "other * * 20", "hidden: 71 reports, in 4 of 4 cells"]
@@ -99,11 +95,11 @@ test "a cell that everyone knows is empty isn't used as cover" {
 
 test "a small cell in other can be merged away" {
   lines = published_lines([
-    group(500, "7.3", "android.14", "phone.arm64"),
-    group(12, "7.3", "android.14", "phone.arm32"),
-    group(300, "7.3", "ios.18", "phone.arm64"),
-    group(200, "7.3", "windows.11", "desktop.x64"),
-    group(1, "7.3", "windows.11", "desktop.x86"),
+    group(500, "7.3 android.14 phone.arm64"),
+    group(12, "7.3 android.14 phone.arm32"),
+    group(300, "7.3 ios.18 phone.arm64"),
+    group(200, "7.3 windows.11 desktop.x64"),
+    group(1, "7.3 windows.11 desktop.x86"),
   ])
   expect device_rows(lines)
     == ["phone.arm64 500 300 0 800", "other 12 0 201 213", "hidden: 0 reports, in 0 of 6 cells"]
@@ -112,12 +108,12 @@ test "a small cell in other can be merged away" {
 
 test "devices are merged until there's cover, and no further" {
   lines = published_lines([
-    group(500, "7.3", "android.14", "phone.arm64"),
-    group(60, "7.3", "android.14", "phone.arm32"),
-    group(15, "7.3", "android.14", "tablet.arm64"),
-    group(200, "7.3", "linux.6", "desktop.x64"),
-    group(12, "7.3", "linux.6", "desktop.arm64"),
-    group(1, "7.3", "linux.6", "phone.arm64"),
+    group(500, "7.3 android.14 phone.arm64"),
+    group(60, "7.3 android.14 phone.arm32"),
+    group(15, "7.3 android.14 tablet.arm64"),
+    group(200, "7.3 linux.6 desktop.x64"),
+    group(12, "7.3 linux.6 desktop.arm64"),
+    group(1, "7.3 linux.6 phone.arm64"),
   ])
   expect device_rows(lines) == [
     "desktop.x64 0 200 200",
@@ -132,11 +128,11 @@ test "devices are merged until there's cover, and no further" {
 
 test "devices that bring no cover join other too, if they're smaller than one that does" {
   lines = published_lines([
-    group(500, "7.3", "android.14", "phone.arm64"),
-    group(15, "7.3", "android.14", "phone.arm32"),
-    group(60, "7.3", "android.14", "tablet.arm64"),
-    group(30, "7.3", "linux.6", "desktop.x64"),
-    group(1, "7.3", "linux.6", "phone.arm64"),
+    group(500, "7.3 android.14 phone.arm64"),
+    group(15, "7.3 android.14 phone.arm32"),
+    group(60, "7.3 android.14 tablet.arm64"),
+    group(30, "7.3 linux.6 desktop.x64"),
+    group(1, "7.3 linux.6 phone.arm64"),
   ])
   expect device_rows(lines) == [
     "phone.arm64 * * 501",
@@ -148,11 +144,11 @@ test "devices that bring no cover join other too, if they're smaller than one th
 
 test "no device is merged if there's cover among the pairs that exist" {
   lines = published_lines([
-    group(50, "7.3", "android.14", "phone.arm64"),
-    group(3, "7.3", "android.14", "tablet.arm64"),
-    group(40, "7.3", "ios.18", "phone.arm64"),
-    group(20, "7.3", "ios.18", "tablet.arm64"),
-    group(25, "7.3", "windows.11", "desktop.x64"),
+    group(50, "7.3 android.14 phone.arm64"),
+    group(3, "7.3 android.14 tablet.arm64"),
+    group(40, "7.3 ios.18 phone.arm64"),
+    group(20, "7.3 ios.18 tablet.arm64"),
+    group(25, "7.3 windows.11 desktop.x64"),
   ])
   expect device_rows(lines) == [
     "desktop.x64 0 0 25 25",
@@ -165,8 +161,8 @@ test "no device is merged if there's cover among the pairs that exist" {
 
 test "a report from a device that doesn't exist counts as other" {
   lines = published_lines([
-    group(30, "7.3", "android.14", "phone.arm64"),
-    group(12, "7.3", "android.14", "desktop.x64"),
+    group(30, "7.3 android.14 phone.arm64"),
+    group(12, "7.3 android.14 desktop.x64"),
   ])
   expect device_rows(lines)
     == ["phone.arm64 30 30", "other 12 12", "hidden: 0 reports, in 0 of 2 cells"]
@@ -180,12 +176,10 @@ type GroupSize = Int where 1 <= it <= 20
 type SmallCrowd = Int where 2 <= it <= 12
 
 fn sample_group(app: Pick, os: Pick, device: Pick, size: GroupSize) -> Group {
-  group(
-    size,
-    ["7.3", "7.2", "7.other", "6.0", "5.0"][app],
-    ["android.14", "android.9", "ios.18", "ios.17", "other"][os],
-    ["phone.arm64", "phone.arm32", "tablet.arm64", "tablet.x64", "desktop.x64"][device],
-  )
+  apps = ["7.3", "7.2", "7.other", "6.0", "5.0"]
+  systems = ["android.14", "android.9", "ios.18", "ios.17", "other"]
+  devices = ["phone.arm64", "phone.arm32", "tablet.arm64", "tablet.x64", "desktop.x64"]
+  group(size, "{apps[app]} {systems[os]} {devices[device]}")
 }
 
 fn check_line(cells: [Int?], total: Int, min_crowd: Int) {
@@ -326,13 +320,13 @@ fn check_figures(groups: [Group], min_crowd: MinCrowd) {
 // Makes a week with small groups and crowds, on every kind of system and device. A few of its
 // reports have a pair that doesn't exist.
 fn mixed_week(seed: Int) -> List<Group> {
-  var rng = random.new(seed), groups: List<Group> = [group(20, "7.3", "android.14", "phone.arm64")]
+  var rng = random.new(seed), groups: List<Group> = [group(20, "7.3 android.14 phone.arm64")]
   systems = ["android.14", "ios.other", "linux.6", "macos.15", "windows.11", "other"]
   devices = ["phone.arm64", "phone.x64", "tablet.arm64", "desktop.x64", "desktop.other", "other"]
   for _ in 0..rng.below(20) {
     (os, device) = (systems[rng.below(6)], devices[rng.below(6)])
     if is_listed_pair(os, device) and rng.below(8) > 0 { continue }
-    groups.push(group([1, 2, 6, 10, 12, 40][rng.below(6)], "7.3", os, device))
+    groups.push(group([1, 2, 6, 10, 12, 40][rng.below(6)], "7.3 {os} {device}"))
   }
 
   groups
@@ -342,12 +336,6 @@ test "a week with every kind of device obeys the rules, and adds up" (seed: Int)
   min_crowd = each(3, 10)
   check_rules(mixed_week(seed), min_crowd)
   check_figures(mixed_week(seed), min_crowd)
-}
-
-// Every choice among some rows, or some columns.
-fn subsets(size: Int) -> List<List<Int>> {
-  positions = List.filled_by(size, at => at)
-  List.filled_by(1 << size, bits => positions.filter(at => ((bits >> at) & 1) == 1))
 }
 
 test "knowing which pairs don't exist doesn't let subtraction find a small group" (seed: Int) {
@@ -383,11 +371,11 @@ test "knowing which pairs don't exist doesn't let subtraction find a small group
 
 // Makes a week that's small enough for every table to be tried, with a minimum crowd of 2 or 3.
 fn tiny_week(seed: Int) -> List<Group> {
-  var rng = random.new(seed), groups: List<Group> = [group(3, "7.3", "android.14", "phone.arm64")]
+  var rng = random.new(seed), groups: List<Group> = [group(3, "7.3 android.14 phone.arm64")]
   systems = ["android.14", "android.14", "linux.6", "linux.6", "windows.11", "other"]
   devices = ["phone.arm64", "tablet.arm64", "desktop.x64", "other"]
   for _ in 0..rng.below(12) {
-    groups.push(group(1 + rng.below(4), "7.3", systems[rng.below(6)], devices[rng.below(4)]))
+    groups.push(group(1 + rng.below(4), "7.3 {systems[rng.below(6)]} {devices[rng.below(4)]}"))
   }
 
   groups
@@ -395,7 +383,9 @@ fn tiny_week(seed: Int) -> List<Group> {
 
 // The same week, but each app with a pair that doesn't exist sends `other` as its device.
 fn without_mismatches(groups: [Group]) -> List<Group> {
-  groups.map(sent => group(sent.size, sent.report.app, sent.report.os, counted_device(sent.report)))
+  groups.map(
+    sent => group(sent.size, "{sent.report.app} {sent.report.os} {counted_device(sent.report)}")
+  )
 }
 
 // A device table's true counts and hidden cells, and the columns that could have a mismatch.

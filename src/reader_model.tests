@@ -2,6 +2,12 @@
 
 pub type Grid = List<List<Int>>
 
+// Returns every choice among that many rows, or columns.
+pub fn subsets(size: Int) -> List<List<Int>> {
+  positions = List.filled_by(size, at => at)
+  List.filled_by(1 << size, bits => positions.filter(at => ((bits >> at) & 1) == 1))
+}
+
 // Returns every table that has the truth's totals, and differs from it only in these cells, which
 // are listed row by row.
 pub fn fitting_tables(truth: Grid, hidden: [(Int, Int)]) -> List<Grid> {

@@ -55,8 +55,7 @@ test "SHARE counts a merged category in most if it could fit, and in least if it
 test "a full week's figures are marked as incomplete" {
   set_time_limit(120s)
   week = Week { year: 2026, number: 50 }
-  groups =
-    List.filled_by(100_000, at => group(1, "{100 + at / 1000}.{at % 1000} android.14 phone.arm64"))
+  groups = List.filled_by(100_000, at => Group { report: samples.flood_report(at), size: 1 })
   var closed: ClosedWeeks = store.Table()
   closed.insert(week, publication.publish(week, groups, 10, is_full: true))
   expect ask(closed, "SHARE os=android 2026-W50 2026-W50")

@@ -1,7 +1,7 @@
-// The weeks that the tests of SHARE and CUTOFF share.
+// Reports and weeks that several modules' tests use.
 import ./crowd { MinCrowd }
 import ./publication
-import ./report { Group }
+import ./report { Group, Report }
 import ./week { Week }
 
 pub const header = "week,reports,least,most,least_percent,most_percent,note\n"
@@ -9,7 +9,12 @@ pub const header = "week,reports,least,most,least_percent,most_percent,note\n"
 // Takes a report's values, as in "7.3 android.14 phone.arm64".
 pub fn group(size: Size, values: Str) -> Group {
   [app, os, device] = values.words().list()[..] else panic("a report has three values")
-  Group { report: report.Report { app, os, device }, size }
+  Group { report: Report { app, os, device }, size }
+}
+
+// Each number gives another kind of report, so a flood of these can fill a week.
+pub fn flood_report(number: Int) -> Report {
+  Report { app: "{100 + number / 1000}.{number % 1000}", os: "android.14", device: "phone.arm64" }
 }
 
 // Returns the text of 2027-W01, if it had these reports.

@@ -1,4 +1,5 @@
 import time
+import ./samples { flood_report }
 
 const first_week = Week { year: 2027, number: 1 }
 const second_week = Week { year: 2027, number: 2 }
@@ -41,13 +42,7 @@ test "a closed week takes no more reports" {
 test "a full week still counts the reports that it knows, and leaves room for the next" {
   set_time_limit(120s)
   var state = with_reports()
-  for number in 1..max_kinds {
-    expect state.count(
-      first_week,
-      Report { ..phone, app: "{100 + number / 1000}.{number % 1000}" },
-      1,
-    )
-  }
+  for number in 1..max_kinds { expect state.count(first_week, flood_report(number), 1) }
 
   unseen = Report { ..phone, os: "ios.17" }
   expect not state.count(first_week, unseen, 1)
@@ -57,10 +52,7 @@ test "a full week still counts the reports that it knows, and leaves room for th
 // Saves one report each from this many versions.
 fn with_versions(versions: Int) -> State {
   var state = State {}
-  for number in 0..versions {
-    app = "{100 + number / 1000}.{number % 1000}"
-    expect state.count(first_week, Report { ..phone, app, os: "android.14" }, 1)
-  }
+  for number in 0..versions { expect state.count(first_week, flood_report(number), 1) }
 
   state
 }
