@@ -1,4 +1,9 @@
+import random
+import ./by_hand { count_where, counted_device, is_listed_pair, label_for, true_cells }
+import ./crowd { MinCrowd }
+import ./reader_model
 import ./samples { group, published }
+import ./table_reader { PrintedTable, read_tables }
 
 const phones = group(100, "7.3 android.14 phone.arm64")
 
@@ -135,4 +140,98 @@ test "none is withheld if one would leave less than a crowd in other" {
 test "with a crowd of 2, withheld doesn't mean exactly one" {
   expect published([phones, group(2, "7.3 android.14 other")], min_crowd: 2)
     .contains("\nmismatched reports: withheld\n")
+}
+
+// ## A reader who's told how many reports were mismatched
+
+// Makes a week that's small enough for every table to be tried, with a minimum crowd of 2 or 3.
+fn tiny_week(seed: Int) -> List<Group> {
+  var rng = random.new(seed), groups: List<Group> = [group(3, "7.3 android.14 phone.arm64")]
+  systems = ["android.14", "android.14", "linux.6", "linux.6", "windows.11", "other"]
+  devices = ["phone.arm64", "tablet.arm64", "desktop.x64", "other"]
+  for _ in 0..rng.below(12) {
+    groups.push(group(1 + rng.below(4), "7.3 {systems[rng.below(6)]} {devices[rng.below(4)]}"))
+  }
+
+  groups
+}
+
+// The same week, but each app with a pair that doesn't exist sends `other` as its device.
+fn without_mismatches(groups: [Group]) -> List<Group> {
+  groups.map(
+    sent => group(sent.size, "{sent.report.app} {sent.report.os} {counted_device(sent.report)}")
+  )
+}
+
+// A device table's true counts and hidden cells, and the columns that could have a mismatch.
+data DeviceTable { truth: reader_model.Grid, hidden: List<(Int, Int)>, places: List<Int> }
+
+fn DeviceTable.could_mismatch(self, guess: reader_model.Grid) -> Int {
+  @places.sum(column => guess[guess.size - 1][column])
+}
+
+fn device_table_by_hand(text: Str, groups: [Group]) -> DeviceTable {
+  table = read_tables(text)[1]
+  PrintedTable { rows, columns, .. } = table
+  truth = true_cells(table, groups, counted_device)
+  hidden = table.hidden_spots()
+  if not rows.has("other") { return DeviceTable { truth, hidden, places: [] } }
+
+  // They're all in the last row, where a reader would look for these systems.
+  places = Set.of(
+    (columns + ["android.other", "ios.other", "macos.other", "windows.other"])
+      .filter(os => is_listed_pair(os, "phone") or is_listed_pair(os, "desktop"))
+      .map(os => columns.find(label_for(os, columns)))
+  ).filter_map(place => place)
+  DeviceTable { truth, hidden, places }
+}
+
+fn DeviceTable.can_tell_of(self, mismatched: Int, min_crowd: MinCrowd) -> Bool {
+  reader_model.keeps_rule_3(
+    @truth,
+    @hidden,
+    min_crowd,
+    guess => @could_mismatch(guess) - mismatched,
+  )
+}
+
+// What the line should say beside this device table, by the rules in NOTES.md.
+fn mismatched_by_hand(table: DeviceTable, groups: [Group], min_crowd: MinCrowd) -> Text {
+  mismatched = count_where(groups, report => is_listed_pair(report.os, report.device))
+  is_withheld = if mismatched == 0 {
+    reader_model.learns_too_much_from_one(
+      table.truth,
+      table.hidden,
+      min_crowd,
+      guess => table.could_mismatch(guess),
+    )
+  } else {
+    mismatched < min_crowd or not table.can_tell_of(mismatched, min_crowd)
+  }
+
+  if is_withheld { "withheld" } else { "{mismatched}" }
+}
+
+test "the count of mismatched reports is withheld just where it would break a rule" (seed: Int) {
+  min_crowd = each(2, 3)
+  for offset in 0..20 {
+    week = tiny_week(seed +% offset)
+    for groups in [without_mismatches(week), week] {
+      text = published(groups, min_crowd)
+      word = mismatched_by_hand(device_table_by_hand(text, groups), groups, min_crowd)
+      expect text.lines()[4] == "mismatched reports: {word}"
+    }
+  }
+}
+
+test "withheld only shows that there was a mismatch where knowing so exposes nobody" (seed: Int) {
+  min_crowd = each(2, 3)
+  for offset in 0..20 {
+    groups = tiny_week(seed +% offset)
+    text = published(groups, min_crowd)
+    if not text.contains("mismatched reports: withheld") { continue }
+
+    could_be_none = published(without_mismatches(groups), min_crowd) == text
+    expect could_be_none or device_table_by_hand(text, groups).can_tell_of(1, min_crowd)
+  }
 }

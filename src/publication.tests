@@ -1,4 +1,5 @@
 import random
+import ./by_hand { count_where, counted_device, is_listed_pair, label_for, true_cells }
 import ./reader_model { subsets }
 import ./report { Report }
 import ./samples { group, published }
@@ -226,38 +227,6 @@ fn check_rules(groups: [Group], min_crowd: MinCrowd) {
 
 // ## The text, compared with the reports
 
-// The row or column in which README.md tells a reader to look for a value.
-fn label_for(value: Str, labels: [Text]) -> Text {
-  family = "{value.cut('.').0}.other"
-  if labels.has(value) { value } else if labels.has(family) { family } else { "other" }
-}
-
-// The pairs that README.md says don't exist.
-fn is_listed_pair(os: Str, device: Str) -> Bool {
-  "{os.cut('.').0} {device.cut('.').0}" is "android desktop" | "ios desktop" | "windows phone"
-    | "macos phone" | "macos tablet"
-}
-
-fn counted_device(report: Report) -> Text {
-  if is_listed_pair(report.os, report.device) { "other" } else { report.device }
-}
-
-fn count_where(groups: [Group], is_counted: fn(Report) -> Bool) -> Int {
-  groups.filter(group => is_counted(group.report)).sum(group => group.size)
-}
-
-// Returns how many reports belong in each cell of a table, whether or not it shows them.
-fn true_cells(
-  table: PrintedTable,
-  groups: [Group],
-  row_value: fn(Report) -> Text,
-) -> List<List<Int>> {
-  table.rows.map(row => table.columns.map(column => count_where(groups, report => {
-    label_for(row_value(report), table.rows) == row
-      and label_for(report.os, table.columns) == column
-  })))
-}
-
 // Checks every figure in a table, and its note. Returns how many reports are in merged rows, and
 // how many in merged columns.
 fn check_table(table: PrintedTable, groups: [Group], row_value: fn(Report) -> Text) -> (Int, Int) {
@@ -303,7 +272,7 @@ fn check_figures(groups: [Group], min_crowd: MinCrowd) {
   expect by_os_again == by_os
   mismatched = count_where(groups, report => is_listed_pair(report.os, report.device))
 
-  // When it may be withheld is tested below, on weeks that are small enough for that.
+  // When it may be withheld is tested in mismatches.tests, on weeks that are small enough for that.
   is_withheld = (mismatched > 0 or tables[1].rows.has("other"))
     and text.contains("mismatched reports: withheld")
   expect text.cut_text("\n\n").0 == """
@@ -364,99 +333,5 @@ test "knowing which pairs don't exist doesn't let subtraction find a small group
       left = rows.sum(row => left_in_row[row]) - chosen.sum(at => left_in_column[inside[at]])
       expect left == 0 or left >= 10
     }
-  }
-}
-
-// ## A reader who's told how many reports were mismatched
-
-// Makes a week that's small enough for every table to be tried, with a minimum crowd of 2 or 3.
-fn tiny_week(seed: Int) -> List<Group> {
-  var rng = random.new(seed), groups: List<Group> = [group(3, "7.3 android.14 phone.arm64")]
-  systems = ["android.14", "android.14", "linux.6", "linux.6", "windows.11", "other"]
-  devices = ["phone.arm64", "tablet.arm64", "desktop.x64", "other"]
-  for _ in 0..rng.below(12) {
-    groups.push(group(1 + rng.below(4), "7.3 {systems[rng.below(6)]} {devices[rng.below(4)]}"))
-  }
-
-  groups
-}
-
-// The same week, but each app with a pair that doesn't exist sends `other` as its device.
-fn without_mismatches(groups: [Group]) -> List<Group> {
-  groups.map(
-    sent => group(sent.size, "{sent.report.app} {sent.report.os} {counted_device(sent.report)}")
-  )
-}
-
-// A device table's true counts and hidden cells, and the columns that could have a mismatch.
-data DeviceTable { truth: reader_model.Grid, hidden: List<(Int, Int)>, places: List<Int> }
-
-fn DeviceTable.could_mismatch(self, guess: reader_model.Grid) -> Int {
-  @places.sum(column => guess[guess.size - 1][column])
-}
-
-fn device_table_by_hand(text: Str, groups: [Group]) -> DeviceTable {
-  table = read_tables(text)[1]
-  PrintedTable { rows, columns, .. } = table
-  truth = true_cells(table, groups, counted_device)
-  hidden = table.hidden_spots()
-  if not rows.has("other") { return DeviceTable { truth, hidden, places: [] } }
-
-  // They're all in the last row, where a reader would look for these systems.
-  places = Set.of(
-    (columns + ["android.other", "ios.other", "macos.other", "windows.other"])
-      .filter(os => is_listed_pair(os, "phone") or is_listed_pair(os, "desktop"))
-      .map(os => columns.find(label_for(os, columns)))
-  ).filter_map(place => place)
-  DeviceTable { truth, hidden, places }
-}
-
-fn DeviceTable.can_tell_of(self, mismatched: Int, min_crowd: MinCrowd) -> Bool {
-  reader_model.keeps_rule_3(
-    @truth,
-    @hidden,
-    min_crowd,
-    guess => @could_mismatch(guess) - mismatched,
-  )
-}
-
-// What the line should say beside this device table, by the rules in NOTES.md.
-fn mismatched_by_hand(table: DeviceTable, groups: [Group], min_crowd: MinCrowd) -> Text {
-  mismatched = count_where(groups, report => is_listed_pair(report.os, report.device))
-  is_withheld = if mismatched == 0 {
-    reader_model.learns_too_much_from_one(
-      table.truth,
-      table.hidden,
-      min_crowd,
-      guess => table.could_mismatch(guess),
-    )
-  } else {
-    mismatched < min_crowd or not table.can_tell_of(mismatched, min_crowd)
-  }
-
-  if is_withheld { "withheld" } else { "{mismatched}" }
-}
-
-test "the count of mismatched reports is withheld just where it would break a rule" (seed: Int) {
-  min_crowd = each(2, 3)
-  for offset in 0..20 {
-    week = tiny_week(seed +% offset)
-    for groups in [without_mismatches(week), week] {
-      text = published(groups, min_crowd)
-      word = mismatched_by_hand(device_table_by_hand(text, groups), groups, min_crowd)
-      expect text.lines()[4] == "mismatched reports: {word}"
-    }
-  }
-}
-
-test "withheld only shows that there was a mismatch where knowing so exposes nobody" (seed: Int) {
-  min_crowd = each(2, 3)
-  for offset in 0..20 {
-    groups = tiny_week(seed +% offset)
-    text = published(groups, min_crowd)
-    if not text.contains("mismatched reports: withheld") { continue }
-
-    could_be_none = published(without_mismatches(groups), min_crowd) == text
-    expect could_be_none or device_table_by_hand(text, groups).can_tell_of(1, min_crowd)
   }
 }
