@@ -11,7 +11,7 @@ fn with_kinds(kinds: Int) -> Backlog {
   backlog
 }
 
-test "a full batch still counts the reports that it knows" {
+test "a full week still counts the kinds that are waiting" {
   set_time_limit(120s)
   var backlog = with_kinds(state.max_kinds)
   expect not backlog.add(first_week, flood_report(state.max_kinds), State())

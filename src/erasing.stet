@@ -46,8 +46,7 @@ fn erase() -> Erasure? {
     steady_time: Clock.monotonic(),
   }
 
-  // The store skips the rewrite if nothing was saved since the last one. The files' dates would
-  // then show when the last report came.
+  // The store skips the rewrite if nothing was saved since the last one.
   was_touched = attempt(
     () => tasks.isolated(() => database.change(rules.no_caller(), (draft, _) => draft.touch()))
   )

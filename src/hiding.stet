@@ -85,8 +85,7 @@ pub fn protect(counts: Counts, min_crowd: MinCrowd) -> Protected {
   claim fails or is_all_rectangles(counts, result.hidden)
 
   // Nothing is hidden unless some cell is small.
-  spec has_small_cell = any spot: Spot { not is_safe(counts.true_count(spot), min_crowd) }
-  claim has_small_cell or (succeeds and result.hidden.is_empty())
+  claim counts.has_small_cell(min_crowd) or (succeeds and result.hidden.is_empty())
 
   // Nothing is added to the cover for the rows and columns, unless that leaves a cell in doubt.
   claim if cover_lines(counts, min_crowd) returns line_cover {
@@ -116,19 +115,17 @@ pub fn protect(counts: Counts, min_crowd: MinCrowd) -> Protected {
   table = Protected { counts, hidden }
   proof rectangles_leave_no_cell_alone(table)
 
-  // `cover_remainders` looked at the hidden cells, and a reader subtracts the others. That's the
-  // same.
+  // `cover_remainders` added up a line's hidden cells, while a reader subtracts its shown cells
+  // from its total. The lemma says that both give the same number, for a row or a column.
   prove every row in 0..counts.height {
     is_safe(table.remainder(counts.row_spots(row)), min_crowd)
   } by {
     remainder_is_hidden_reports(table, counts.row_spots(row))
   }
 
-  // Likewise for the columns.
   prove every column in 0..counts.width {
     is_safe(table.remainder(counts.column_spots(column)), min_crowd)
   } by {
-    // This is the lemma that the rows use.
     remainder_is_hidden_reports(table, counts.column_spots(column))
   }
 
@@ -142,8 +139,7 @@ fn cover_lines(counts: Counts, min_crowd: MinCrowd) -> Set<Spot> {
   claim fails
     or (is_all_rectangles(counts, result) and hides_small_cells(counts, result, min_crowd))
   claim fails or exposes_no_line(counts, result, min_crowd)
-  spec has_small_cell = any spot: Spot { not is_safe(counts.true_count(spot), min_crowd) }
-  claim has_small_cell or (succeeds and result.is_empty())
+  claim counts.has_small_cell(min_crowd) or (succeeds and result.is_empty())
 
   // It hides at most four cells for each small one, and four for each row or column whose small
   // cells may need more cover. A lone small cell with no empty one in line costs just the four.
@@ -161,15 +157,15 @@ fn hide_small_cells(counts: Counts, min_crowd: MinCrowd) -> Set<Spot> {
   claim fails
     or (is_all_rectangles(counts, result) and hides_small_cells(counts, result, min_crowd))
   claim fails or result.size <= 4 * counts.small_cells(min_crowd)
-  spec has_small_cell = any spot: Spot { not is_safe(counts.true_count(spot), min_crowd) }
-  claim has_small_cell or (succeeds and result.is_empty())
+  claim counts.has_small_cell(min_crowd) or (succeeds and result.is_empty())
 
   var hidden = Set<Spot>()
   for row in 0..counts.height {
     invariant hidden.size <= 4 * counts.small_cells_above(row, min_crowd)
 
     for column in 0..counts.width {
-      invariant is_all_rectangles(counts, hidden) and (has_small_cell or hidden.is_empty())
+      invariant is_all_rectangles(counts, hidden)
+        and (counts.has_small_cell(min_crowd) or hidden.is_empty())
       invariant hidden.size
         <= 4 * (
           counts.small_cells_above(row, min_crowd)

@@ -27,6 +27,10 @@ pub spec fn Counts.has_safe_totals(self, min_crowd: Int) -> Bool {
     and every column in 0..@width { is_safe(@total(@column_spots(column)), min_crowd) }
 }
 
+pub spec fn Counts.has_small_cell(self, min_crowd: Int) -> Bool {
+  any spot: Spot { not is_safe(@true_count(spot), min_crowd) }
+}
+
 pub spec fn Protected.hidden_cells(self, line: [Spot]) -> Int {
   line.count(spot => @hidden.has(spot))
 }

@@ -19,7 +19,8 @@ pub const options: listener.Options = listener.Options {
   files_per_connection: 0,
   // A reader who stops reading leaves the server holding a few copies of a week's tables.
   memory_per_connection: 256 << 10,
-  // Every request is cheap, and readers who are already connected could hold up the line for ever.
+  // A new reader doesn't wait for the load to drop, since those who are connected could keep it up
+  // for ever. The costly requests, SHARE and CUTOFF, wait in `Turns` instead.
   queues_new_callers: false,
   request_read_timeout: 30s,
   shutdown_timeout: 4s,

@@ -105,7 +105,8 @@ pub fn State.count_all(edit self, counts: KindCounts) -> Int {
   refused
 }
 
-// Saves the first count again, as it is.
+// Saves the first count again, as it is, so that erasing has a change to rewrite the files for.
+// Without one the store skips the rewrite, and the files' dates show when the last report came.
 pub fn State.touch(edit self) {
   claim every key: (Week, Report) { @open.row(key) == (old self).open.row(key) }
 
