@@ -29,6 +29,9 @@ pub fn Attribute.parse_detail(self, text: Str) -> Code? {
 
 // Leading zeros are refused, so that a version has only one spelling.
 fn parse_version_number(text: Str) -> Code? {
-  if text.size > 1 and text.starts_with("0") { return none }
-  Code.of(try text.parse_digits(10))
+  if not (1 <= text.size <= 3) or (text.size > 1 and text[0] == '0') { return none }
+  var number = 0
+  for byte in text.bytes { number = 10 * number + (try byte.to_digit(10)) }
+
+  Code.of(number)
 }
